@@ -1,0 +1,90 @@
+// Reads the parts file and the jobs file, which are both CSV.
+import csv
+import time
+import ./records { Count, Job, Part, Quantity, Records, Value, Week, Weight }
+
+pub data BadLine { line: Int, problem: Text }
+
+BadLine is Shown {
+  fn text(self) -> Text { "{@problem}, on line {@line}" }
+}
+
+type Code = Text where not it.is_empty(), "can't be blank"
+
+data PartRow { part: Code, name: Text?, weight_kg: Weight, value: Value, required: Count? }
+PartRow is csv.Csv
+
+// A job that needed no parts has one row, with a blank part and a blank quantity.
+data JobRow { job: Code, date: time.Date, part: Text?, quantity: Quantity? }
+JobRow is csv.Csv
+
+// Checks the header itself, so that a misspelled `required` can't leave the safety items behind.
+fn open(text: Str, columns: [Str]) -> csv.Reader {
+  var reader = csv.named_reader(text, ',')
+  reader.rename_columns(name => name.trim().lower_ascii())
+  for column in columns {
+    if not reader.names.any(name => name == column) {
+      fail BadLine { line: 1, problem: "there's no column named {column}" }
+    }
+  }
+
+  reader
+}
+
+pub fn read_parts(text: Str) -> List<Part> {
+  var reader = open(text, ["part", "weight_kg", "value", "required"])
+  var parts = List<Part>(), codes = Set<Text>()
+  while reader.next() {
+    row = reader.decode<PartRow>(csv.RecordOptions { allow_missing: ["name"], trim_cells: true })
+    if codes.has(row.part) {
+      fail BadLine { line: reader.line, problem: "part {row.part} is listed twice" }
+    }
+
+    codes.add(row.part)
+    parts.push(Part {
+      code: row.part,
+      name: row.name else "",
+      weight: row.weight_kg,
+      value: row.value,
+      required: row.required else 0,
+    })
+  }
+
+  parts
+}
+
+// A job has a row for each of its parts, and those rows needn't be next to each other.
+pub fn read_jobs(text: Str, take parts: List<Part>) -> Records {
+  var positions = Map<Text, Size>()
+  for position, part in parts { positions[part.code] = position }
+
+  var reader = open(text, ["job", "date", "part", "quantity"]), jobs = Map<Text, Job>()
+  while reader.next() {
+    row = reader.decode<JobRow>(csv.RecordOptions { trim_cells: true })
+    edit job = jobs.get_or_insert(row.job, Job { id: row.job, date: row.date, needs: Map() })
+    add_row(edit job, row, positions, reader.line)
+  }
+
+  Records { parts, weeks: into_weeks(jobs.values()) }
+}
+
+fn add_row(edit job: Job, row: JobRow, positions: Map<Text, Size>, line: Int) {
+  if row.date != job.date {
+    fail BadLine { line, problem: "job {job.id} is dated both {job.date} and {row.date}" }
+  }
+
+  if row.part is none and row.quantity is none { return }
+
+  code = row.part else fail BadLine { line, problem: "there's a quantity but no part" }
+  quantity = row.quantity else fail BadLine { line, problem: "part {code} has no quantity" }
+  part = positions.get(code)
+    else fail BadLine { line, problem: "part {code} isn't in the parts file" }
+  job.needs[part] = quantity.checked_add(job.needs.get(part) else 0)
+    else fail BadLine { line, problem: "the quantities are too large to add up" }
+}
+
+// The sort is stable, so one day's jobs stay in the file's order.
+fn into_weeks(take jobs: List<Job>) -> List<Week> {
+  jobs.sort_by(job => job.date)
+  jobs.chunks_by(job => job.date.monday()).map(week => Week { jobs: week })
+}

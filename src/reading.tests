@@ -1,0 +1,66 @@
+const parts_file = "part,weight_kg,value,required\nbelt,0.4,12.50,\nseal,0.015,3,\n"
+
+fn weeks_of(rows: Str) -> List<Week> {
+  read_jobs("job,date,part,quantity\n{rows}", read_parts(parts_file)).weeks
+}
+
+fn ids_by_week(rows: Str) -> List<Text> {
+  weeks_of(rows).map(week => week.jobs.map(job => job.id).join(" "))
+}
+
+fn parts_problem(text: Str) -> Text {
+  _ = read_parts(text) catch e { return "{e}" }
+  "accepted"
+}
+
+fn jobs_problem(rows: Str) -> Text {
+  _ = weeks_of(rows) catch e { return "{e}" }
+  "accepted"
+}
+
+test "columns are found by name, in any order or case, and others are ignored" {
+  expect read_parts(
+    "Required, Value,bin,weight_kg,name,part\r\n2, 9.5,B4,1.25,\"Lock, red\", lock\r\n"
+  ) == [Part { code: "lock", name: "Lock, red", weight: 1.25, value: 9.50, required: 2 }]
+}
+
+test "a job's rows are gathered, and those for the same part are added up" {
+  [week] = weeks_of("a,2026-03-02,seal,2\nb,2026-03-02,,\na,2026-03-02,belt,1\na,2026-03-02,seal,3")
+    else panic("there's one week")
+  expect week.jobs.map(job => job.needs) == [Map.of_pairs([(1, 5), (0, 1)]), Map()]
+}
+
+test "a week runs from Monday to Sunday, even over New Year" {
+  expect ids_by_week("a,2026-12-27,,\nb,2026-12-28,,\nc,2027-01-03,,\nd,2027-01-04,,")
+    == ["a", "b c", "d"]
+}
+
+test "jobs are put in order of date, and one day's keep the file's order" {
+  expect ids_by_week("far,9999-12-31,,\nz,2026-03-03,,\ny,2026-03-02,,\nx,2026-03-03,,")
+    == ["y z x", "far"]
+}
+
+test "there may be no jobs" { expect weeks_of("").is_empty() }
+
+test parts_problem {
+  ""                                         => "there's no column named part, on line 1"
+  "part,weight_kg,value,requird\n"           => "there's no column named required, on line 1"
+  "part,weight_kg,value,required\na,1,1,\na,2,2," => "part a is listed twice, on line 3"
+  "part,weight_kg,value,required\n,1,1,"     => "part: can't be blank, on line 2"
+  "part,weight_kg,value,required\na,-1,1,"   => "weight_kg: can't be negative, on line 2"
+  "part,weight_kg,value,required\na,0.0004,1," => "weight_kg: must be a number with at most 3 decimal places, on line 2"
+  "part,weight_kg,value,required\na,1,-1,"   => "value: can't be negative, on line 2"
+  "part,weight_kg,value,required\na,1,1,yes" => "required: must be a whole number, on line 2"
+  "part,weight_kg,value,required\na,1,1"     => "a row has a different number of cells than the header, on line 2"
+}
+
+test jobs_problem {
+  "a,2026-03-02,cog,1"             => "part cog isn't in the parts file, on line 2"
+  "a,2026-03-02,belt,"             => "part belt has no quantity, on line 2"
+  "a,2026-03-02,,1"                => "there's a quantity but no part, on line 2"
+  "a,2026-03-02,,\na,2026-03-03,," => "job a is dated both 2026-03-02 and 2026-03-03, on line 3"
+  "a,2026-03-02,belt,0"            => "quantity: has to be at least 1, on line 2"
+  "a,2026-02-30,belt,1"            => "date: must be a date, such as 2026-01-02, on line 2"
+  "a,2026-03-02,belt,9223372036854775807\na,2026-03-02,belt,1" =>
+    "the quantities are too large to add up, on line 3"
+}
