@@ -1,0 +1,83 @@
+// Which kits a van may carry.
+import ./records { Count, Kilograms, Money, Part, Value, Weight }
+
+// How many of each part are aboard after restocking, in the order of the list of parts.
+pub type Kit = List<Count>
+
+pub data Limits { weight: Weight, value: Value }
+
+pub data Load { weight: Weight, value: Value }
+
+spec fn grams_before(end: Int, parts: [Part], kit: [Count]) -> Int {
+  range_list(0, end).sum(at => if 0 <= at < parts.size and at < kit.size {
+    parts[at].weight.units * kit[at]
+  } else {
+    0
+  })
+}
+
+spec fn cents_before(end: Int, parts: [Part], kit: [Count]) -> Int {
+  range_list(0, end).sum(at => if 0 <= at < parts.size and at < kit.size {
+    parts[at].value.units * kit[at]
+  } else {
+    0
+  })
+}
+
+pub spec fn grams(parts: [Part], kit: [Count]) -> Int { grams_before(parts.size, parts, kit) }
+pub spec fn cents(parts: [Part], kit: [Count]) -> Int { cents_before(parts.size, parts, kit) }
+
+pub spec fn is_allowed(parts: [Part], kit: [Count], limits: Limits) -> Bool {
+  kit.size == parts.size
+    and grams(parts, kit) <= limits.weight.units
+    and cents(parts, kit) <= limits.value.units
+    and every at in 0..parts.size { kit[at] >= parts[at].required }
+}
+
+pub table Refusal     | message: Str {
+  wrong_size          | "doesn't match the list of parts"
+  missing_safety_item | "lacks a safety item"
+  too_heavy           | "is over the weight limit"
+  too_valuable        | "is over the value limit"
+}
+
+// Returns what the kit weighs and is worth, or the first reason that the van can't carry it.
+pub fn inspect(parts: [Part], kit: [Count], limits: Limits) -> Load {
+  claim succeeds == is_allowed(parts, kit, limits)
+  claim if succeeds {
+    result.weight.units == grams(parts, kit) and result.value.units == cents(parts, kit)
+  }
+
+  if kit.size != parts.size { fail Refusal.wrong_size }
+
+  var weight = 0, value = 0
+  for at, part in parts {
+    invariant weight == grams_before(at, parts, kit) and weight <= limits.weight.units
+    invariant value == cents_before(at, parts, kit) and value <= limits.value.units
+
+    if kit[at] < part.required { fail Refusal.missing_safety_item }
+
+    // These are exact, however large the numbers are.
+    new_weight = i128(weight) + i128(part.weight.units) * kit[at]
+    new_value = i128(value) + i128(part.value.units) * kit[at]
+    proof later_parts_only_add(parts, kit, at + 1)
+    if new_weight > limits.weight.units { fail Refusal.too_heavy }
+    if new_value > limits.value.units { fail Refusal.too_valuable }
+
+    weight = Int(new_weight)
+    value = Int(new_value)
+  }
+
+  Load { weight: Kilograms.units(weight), value: Money.units(value) }
+}
+
+proof fn later_parts_only_add(parts: [Part], kit: [Count], end: Int) {
+  require 0 <= end <= parts.size
+  claim grams(parts, kit) >= grams_before(end, parts, kit)
+  claim cents(parts, kit) >= cents_before(end, parts, kit)
+  decreases parts.size - end
+
+  if end < parts.size { later_parts_only_add(parts, kit, end + 1) }
+}
+
+pub fn safety_kit(parts: [Part]) -> Kit { parts.map(part => part.required) }
