@@ -1,27 +1,80 @@
 // Small depots for the tests.
 import time
-import ./records { Job, Week }
+import ./kits { Limits }
+import ./records { Job, Kilograms, Money, Part, Quantity, Records, Week }
+
+// Each item of `units` is one unit of that part. Week 0 starts on Monday 2026-03-02.
+fn job(week: Int, units: [Int]) -> Job {
+  var needs = Map<Size, Quantity>()
+  for part in units { needs[part] = (needs.get(part) else 0) + 1 }
+  Job { id: "job", date: time.Date.from_day_number(20_514 + 7 * week), needs }
+}
 
 // Each letter is one unit of a part, where a is the first part. A space comes between jobs, and a
 // bar between weeks. So "aab c|c" is a week of two jobs and then a week of one.
 pub fn weeks(text: Str) -> List<Week> {
-  var all = List<Week>(), number = 0
+  var all = List<Week>()
   for week in text.split('|') {
-    date = time.Date.from_day_number(20_514 + 7 * all.size)  // From Monday 2026-03-02.
-    var jobs = List<Job>()
-    for letters in week.words() {
-      number += 1
-      var job = Job { id: "J{number}", date, needs: Map() }
-      for letter in letters.bytes {
-        part = Int(letter) - Int('a')
-        job.needs[part] = (job.needs.get(part) else 0) + 1
-      }
-
-      jobs.push(job)
-    }
-
+    jobs =
+      week.words().map(letters => job(all.size, letters.bytes.map(letter => Int(letter - 'a'))))
     all.push(Week { jobs })
   }
 
   all
+}
+
+// A depot whose parts a to f each weigh 1 kg and are worth 1.
+pub fn depot(jobs: Str) -> Records {
+  parts = "abcdef".char_list()
+    .map(letter => Part { code: "{letter}", name: "", weight: 1, value: 1, required: 0 })
+  Records { parts, weeks: weeks(jobs) }
+}
+
+// Limits for such a depot that allow this many units.
+pub fn room_for(units: u8) -> Limits {
+  Limits { weight: Kilograms.units(1000 * Int(units)), value: 1000 }
+}
+
+pub type Few = Int where 0 <= it <= 3
+pub type Spare = Int where 0 <= it <= 12
+pub data SmallPart { grams: Few, cents: Few, is_required: Bool }
+pub type SmallJob = List<Few> where it.size <= 4
+pub type SmallWeek = List<SmallJob> where 1 <= it.size <= 4
+pub type SmallWeeks = List<SmallWeek> where it.size <= 4
+
+// A generated depot, with so few parts that its jobs compete for them. Its safety items always fit.
+pub data SmallDepot {
+  parts: [SmallPart; 4],
+  weeks: SmallWeeks,
+  spare_grams: Spare,
+  spare_cents: Spare,
+}
+
+pub fn SmallDepot.records(self) -> Records {
+  var records = Records { parts: [], weeks: [] }
+  for at, part in @parts {
+    records.parts.push(Part {
+      code: "{Char(u8(97 + at))}",
+      name: "",
+      weight: Kilograms.units(part.grams),
+      value: Money.units(part.cents),
+      required: if part.is_required { 1 } else { 0 },
+    })
+  }
+
+  for week in @weeks {
+    records.weeks.push(Week {
+      jobs: week.map(units => job(records.weeks.size, units.map(part => Int(part)))),
+    })
+  }
+
+  records
+}
+
+pub fn SmallDepot.limits(self) -> Limits {
+  required = @parts.filter(part => part.is_required)
+  Limits {
+    weight: Kilograms.units(required.sum(part => part.grams) + @spare_grams),
+    value: Money.units(required.sum(part => part.cents) + @spare_cents),
+  }
 }
