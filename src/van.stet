@@ -1,0 +1,183 @@
+// A kit that the search changes one bundle of parts at a time, with its replay kept up to date.
+//
+// A change replays only the weeks that it can affect, and then unloads every unit that no completed
+// job uses. Unloading those never changes the replay. A change can be undone until it's kept.
+import ./kits { Kit }
+import ./records { Job, Records }
+
+// One part in one week: how many the jobs ask for, and how many the completed ones use.
+type Use { week: Size, wanted: Int = 0, used: Int = 0 }
+
+type Need { part: Size, use: Size, quantity: Int }
+type Stock { grams: Int, cents: Int, required: Int, count: Int = 0, uses: List<Size> = [] }
+type Visit { needs: List<Need>, is_completed: Bool = false }
+type Week { first_job: Size, end_job: Size, first_use: Size, end_use: Size, is_stale: Bool = false }
+
+pub data Score { completed: Int = 0, grams: Int = 0, cents: Int = 0 }
+
+pub type Van {
+  pub readonly score: Score = Score {},
+  stock: List<Stock>,
+  visits: List<Visit> = [],
+  uses: List<Use> = [],
+  weeks: List<Week> = [],
+  stale_weeks: List<Size> = [],
+  old_counts: List<(Size, Int)> = [],  // What `undo` puts back, with the oldest change first.
+  flipped_jobs: List<Size> = [],
+}
+
+// Loads the kit, apart from the units that no completed job uses.
+pub fn Van.new(records: Records, kit: Kit) -> Van {
+  var van = Van {
+    stock: records.parts.map(part => Stock {
+      grams: part.weight.units,
+      cents: part.value.units,
+      required: part.required,
+    }),
+  }
+
+  for week in records.weeks { van.add_week(week.jobs) }
+  for part, count in kit { van.set_count(part, count) }
+  for week in 0..van.weeks.size { van.replay_week(week) }
+  for part in 0..kit.size { van.unload_unused(part) }
+  van.keep()
+  van
+}
+
+fn Van.add_week(edit self, jobs: [Job]) {
+  first_job = @visits.size
+  first_use = @uses.size
+  var use_of_part = Map<Size, Size>()
+  for job in jobs {
+    var needs = List<Need>()
+    for part, quantity in job.needs {
+      use = use_of_part.get_or_insert(part, @uses.size)
+      if use == @uses.size {
+        @uses.push(Use { week: @weeks.size })
+        @stock[part].uses.push(use)
+      }
+
+      @uses[use].wanted += quantity
+      needs.push(Need { part, use, quantity })
+    }
+
+    @visits.push(Visit { needs })
+  }
+
+  @weeks.push(Week { first_job, end_job: @visits.size, first_use, end_use: @uses.size })
+}
+
+pub fn Van.kit(self) -> Kit { @stock.map(stock => stock.count) }
+
+pub fn Van.completes(self, job: Size) -> Bool { @visits[job].is_completed }
+
+// Whether the van has more of this part than safety requires.
+pub fn Van.can_spare(self, part: Size) -> Bool { @stock[part].count > @stock[part].required }
+
+// Adds all that a missed job lacks, on top of what the rest of its week uses.
+pub fn Van.add_bundle(edit self, job: Size) {
+  require not @completes(job)
+
+  for at in 0..@visits[job].needs.size {
+    need = @visits[job].needs[at]
+    count = @uses[need.use].used + need.quantity
+    if count > @stock[need.part].count { @change_count(need.part, count) }
+  }
+
+  @settle()
+}
+
+// Gives up the jobs that depend on the last unit of a part, and removes all that only they used.
+pub fn Van.remove_bundle(edit self, part: Size) {
+  require @can_spare(part)
+
+  @change_count(part, @stock[part].count - 1)
+  @settle()
+}
+
+pub fn Van.keep(edit self) {
+  @old_counts.clear()
+  @flipped_jobs.clear()
+}
+
+// Goes back to the kit that was last kept.
+pub fn Van.undo(edit self) {
+  while @old_counts.pop() is some((part, count)) { @load(part, count) }
+  while @flipped_jobs.pop() is some(job) {
+    edit visit = @visits[job]
+    visit.is_completed = not visit.is_completed
+    sign = if visit.is_completed { 1 } else { -1 }
+    @score.completed += sign
+    for need in visit.needs { @uses[need.use].used += sign * need.quantity }
+  }
+}
+
+fn Van.load(edit self, part: Size, count: Int) {
+  edit stock = @stock[part]
+  @score.grams += (count - stock.count) * stock.grams
+  @score.cents += (count - stock.count) * stock.cents
+  stock.count = count
+}
+
+fn Van.set_count(edit self, part: Size, count: Int) {
+  @old_counts.push((part, @stock[part].count))
+  @load(part, count)
+}
+
+// Having more of a part matters only in a week that wanted more than there was, and having less
+// matters only in a week that used more than is left.
+fn Van.change_count(edit self, part: Size, count: Int) {
+  before = @stock[part].count
+  for at in @stock[part].uses {
+    use = @uses[at]
+    matters = if count > before { use.wanted > before } else { use.used > count }
+    if matters and not @weeks[use.week].is_stale {
+      @weeks[use.week].is_stale = true
+      @stale_weeks.push(use.week)
+    }
+  }
+
+  @set_count(part, count)
+}
+
+fn Van.settle(edit self) {
+  while @stale_weeks.pop() is some(week) { @replay_week(week) }
+
+  // Only a part whose count changed, or that a lost job used, can have units to spare.
+  for at in 0..@old_counts.size { @unload_unused(@old_counts[at].0) }
+  for at in 0..@flipped_jobs.size {
+    job = @flipped_jobs[at]
+    if @completes(job) { continue }
+    for need in 0..@visits[job].needs.size { @unload_unused(@visits[job].needs[need].part) }
+  }
+}
+
+fn Van.replay_week(edit self, at: Size) {
+  @weeks[at].is_stale = false
+  week = @weeks[at]
+  for edit use in @uses[week.first_use..week.end_use] { use.used = 0 }
+  for job in week.first_job..week.end_job {
+    edit visit = @visits[job]
+    has_all =
+      visit.needs.all(need => @uses[need.use].used + need.quantity <= @stock[need.part].count)
+    if has_all {
+      for need in visit.needs { @uses[need.use].used += need.quantity }
+    }
+
+    if has_all != visit.is_completed {
+      visit.is_completed = has_all
+      @score.completed += if has_all { 1 } else { -1 }
+      @flipped_jobs.push(job)
+    }
+  }
+}
+
+fn Van.unload_unused(edit self, part: Size) {
+  var needed = @stock[part].required
+  for use in @stock[part].uses {
+    needed = max(needed, @uses[use].used)
+    if needed == @stock[part].count { return }
+  }
+
+  @set_count(part, needed)
+}

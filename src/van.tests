@@ -1,0 +1,63 @@
+import ./kits { Limits }
+import ./replay { replay }
+import ./samples { Few, SmallDepot, depot }
+
+test "a bundle is all that a job lacks, and no more" {
+  var van = Van(depot("ab aacd"), [1, 1, 1, 0, 0, 0])
+  expect van.kit() == [1, 1, 0, 0, 0, 0]
+  van.add_bundle(1)
+  expect van.kit() == [3, 1, 1, 1, 0, 0] and van.score.completed == 2
+}
+
+test "removing a part removes the rest of its bundle, apart from what other jobs use" {
+  var van = Van(depot("abc|abc|cd"), [1, 1, 1, 1, 0, 0])
+  van.remove_bundle(0)
+  expect van.kit() == [0, 0, 1, 1, 0, 0] and van.score.completed == 1
+}
+
+type Step = add(u8) | remove(Few) | keep | undo
+
+test "after any changes, the van agrees with the plain replay" (
+  small: SmallDepot,
+  extra: [Few; 4],
+  steps: List<Step>,
+) {
+  records = small.records()
+  jobs = records.jobs().size
+  start: Kit = List.filled_by(4, part => records.parts[part].required + extra[part])
+  var van = Van(records, start)
+  var kept = van.kit()
+  expect replay(kept, records.weeks) == replay(start, records.weeks)
+
+  for step in steps {
+    match step {
+      :add(n) => if jobs > 0 and not van.completes(n % jobs) { van.add_bundle(n % jobs) }
+      :remove(part) => if van.can_spare(part) { van.remove_bundle(part) }
+      :keep => {
+        van.keep()
+        kept = van.kit()
+      }
+      :undo => {
+        van.undo()
+        expect van.kit() == kept
+      }
+    }
+
+    completed = replay(van.kit(), records.weeks)
+    load = kits.inspect(records.parts, van.kit(), Limits { weight: 1000, value: 1000 })
+    expect List.filled_by(jobs, job => van.completes(job)) == completed
+    expect van.score == Score {
+      completed: completed.count(is_done => is_done),
+      grams: load.weight.units,
+      cents: load.value.units,
+    }
+
+    // Every unit beyond the safety items is used.
+    for part in 0..4 {
+      if not van.can_spare(part) { continue }
+      var smaller = van.kit()
+      smaller[part] -= 1
+      expect replay(smaller, records.weeks) != completed
+    }
+  }
+}
