@@ -1,0 +1,59 @@
+import ./replay { replay }
+import ./samples { SmallDepot, depot, room_for }
+
+const nothing: Kit = [0, 0, 0, 0, 0, 0]
+
+fn completed(kit: Kit, records: Records) -> Int {
+  replay(kit, records.weeks).count(is_done => is_done)
+}
+
+test "a bundle is found though none of its parts helps alone" {
+  expect improve(depot("abc|abc|abc|d|e"), room_for(3), nothing, 5000) == [1, 1, 1, 0, 0, 0]
+}
+
+test "a whole bundle is given up for a better one" {
+  expect improve(depot("abc|def|def"), room_for(3), [1, 1, 1, 0, 0, 0], 5000) == [0, 0, 0, 1, 1, 1]
+}
+
+test "a part is left out if it would let one job starve two" {
+  expect improve(depot("abc a b"), room_for(3), [1, 1, 1, 0, 0, 0], 5000) == [1, 1, 0, 0, 0, 0]
+}
+
+test "of two kits that complete as many jobs, the cheaper is chosen" {
+  var records = depot("a|b")
+  records.parts[0].value = 2
+  expect improve(records, room_for(1), [1, 0, 0, 0, 0, 0], 5000) == [0, 1, 0, 0, 0, 0]
+}
+
+// Tries every kit, up to as many of each part as any week asks for.
+fn most_completed(records: Records, limits: Limits) -> Int {
+  var all: List<Kit> = [[]]
+  for at, part in records.parts {
+    var most = part.required
+    for week in records.weeks {
+      most = max(most, week.jobs.sum(job => job.needs.get(at) else 0))
+    }
+
+    var longer = List<Kit>()
+    for kit in all {
+      for count in part.required..=most { longer.push(kit + [count]) }
+    }
+
+    all = longer
+  }
+
+  var best = 0
+  for kit in all {
+    _ = kits.inspect(records.parts, kit, limits) catch _ { continue }
+    best = max(best, completed(kit, records))
+  }
+
+  best
+}
+
+test "on a small depot, it finds as good a kit as trying every one" (small: SmallDepot) {
+  records = small.records()
+  kit = improve(records, small.limits(), kits.safety_kit(records.parts), 20_000)
+  expect kits.inspect(records.parts, kit, small.limits()) succeeds
+  expect completed(kit, records) == most_completed(records, small.limits())
+}
