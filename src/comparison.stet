@@ -1,0 +1,84 @@
+// Sets the new kit beside the old one. Nothing is proved about the Python or the search, so what
+// they return is checked here.
+import ./kits { Kit, Limits, Load, Refusal, cents, grams, is_allowed }
+import ./old_module { OldModule }
+import ./records { Count, Records }
+import ./replay { replay }
+import ./search
+
+// `completed` has an item for each recorded job.
+pub data Outcome { kit: Kit, load: Load, completed: List<Bool> }
+
+pub data Comparison { popular: Outcome, chosen: Outcome }
+
+pub type Failure = safety_items_refused(Refusal) | old_kit_refused(Refusal) | wrong_replay
+
+pub fn count_completed(completed: [Bool]) -> Int { completed.count(is_done => is_done) }
+
+// The kit is one that the van may carry, and all that's said about it is true.
+pub spec fn is_sound(outcome: Outcome, records: Records, limits: Limits) -> Bool {
+  is_allowed(records.parts, outcome.kit, limits)
+    and outcome.load.weight.units == grams(records.parts, outcome.kit)
+    and outcome.load.value.units == cents(records.parts, outcome.kit)
+}
+
+pub fn compare(records: Records, limits: Limits, tries: Count) -> Comparison {
+  claim if succeeds {
+    is_sound(result.popular, records, limits) and is_sound(result.chosen, records, limits)
+  }
+
+  claim if succeeds {
+    result.popular.completed == replay(result.popular.kit, records.weeks)
+      and result.chosen.completed == replay(result.chosen.kit, records.weeks)
+  }
+
+  // The engineer never drives back more often than with the old kit.
+  claim if succeeds {
+    result.chosen.completed.count(is_done => is_done)
+      >= result.popular.completed.count(is_done => is_done)
+  }
+
+  _ = kits.inspect(records.parts, kits.safety_kit(records.parts), limits) catch refusal {
+    fail Failure.safety_items_refused(refusal)
+  }
+
+  kit = OldModule.popular_kit(records, limits)
+  load = kits.inspect(records.parts, kit, limits) catch refusal {
+    fail Failure.old_kit_refused(refusal)
+  }
+
+  popular = Outcome { kit, load, completed: checked_replay(records, kit) }
+  chosen = choose(records, limits, popular, search.improve(records, limits, kit, tries))
+  Comparison { popular, chosen }
+}
+
+// The old kit stays unless the proposal is allowed, and completes at least as many jobs.
+fn choose(records: Records, limits: Limits, popular: Outcome, proposal: Kit) -> Outcome {
+  load = kits.inspect(records.parts, proposal, limits) catch _ { return popular }
+  completed = checked_replay(records, proposal)
+  if count_completed(completed) < count_completed(popular.completed) { return popular }
+  Outcome { kit: proposal, load, completed }
+}
+
+fn checked_replay(records: Records, kit: Kit) -> List<Bool> {
+  completed = OldModule.replay(records, kit)
+  if completed != replay(kit, records.weeks) { fail Failure.wrong_replay }
+  completed
+}
+
+// The positions of the jobs that `winner` completes and `loser` doesn't.
+pub fn jobs_gained(winner: [Bool], loser: [Bool]) -> List<Size> {
+  require winner.size == loser.size
+  claim every job: Size {
+    result.has(job) == (job < winner.size and winner[job] and not loser[job])
+  }
+
+  claim every at in 1..result.size { result[at - 1] < result[at] }
+
+  var gained = List<Size>()
+  for job, is_done in winner {
+    if is_done and not loser[job] { gained.push(job) }
+  }
+
+  gained
+}
