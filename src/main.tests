@@ -74,3 +74,17 @@ test "bad input is refused, with its file and line" with scenarios {
     expect spares(limits) == refused(2, "parts: there's no column named required, on line 1")
   })
 }
+
+test "the earliest and latest dates, and the largest numbers, get through Python and the search"
+    with scenarios {
+  with_example(() => {
+    write_file("parts", "part,weight_kg,value,required\nPIN,0.001,0.01,\n")
+    write_file(
+      "jobs",
+      "job,date,part,quantity\n1,0001-01-01,PIN,9223372036854775806\n2,9999-12-31,PIN,1\n",
+    )
+    result = spares("--max-weight 9223372036854775.807 --max-value 92233720368547758.07")
+    expect result.exit_code == 0 and result.stdout.count("2 of 2") == 2
+    expect spares("--max-weight 0 --max-value 0").stdout.count("0 of 2") == 2
+  })
+}

@@ -1,7 +1,8 @@
 // Reads the parts file and the jobs file, which are both CSV.
 import csv
 import time
-import ./records { Count, Job, Part, Quantity, Records, Value, Week, Weight }
+import ./kits { Limits }
+import ./records { Count, Job, Kilograms, Money, Part, Quantity, Records, Value, Week, Weight }
 
 pub data BadLine { line: Int, problem: Text }
 
@@ -9,13 +10,24 @@ BadLine is Shown {
   fn text(self) -> Text { "{@problem}, on line {@line}" }
 }
 
+pub data TooLarge {}
+
+TooLarge is Shown {
+  fn text(self) -> Text {
+    "the parts that these jobs need are too many, heavy or valuable to add up"
+  }
+}
+
 type Code = Text where not it.is_empty(), "can't be blank"
 
 data PartRow { part: Code, name: Text?, weight_kg: Weight, value: Value, required: Count? }
 PartRow is csv.Csv
 
+// Python has no year 0.
+type Day = time.Date where it.year >= 1, "can't be in the year 0"
+
 // A job that needed no parts has one row, with a blank part and a blank quantity.
-data JobRow { job: Code, date: time.Date, part: Text?, quantity: Quantity? }
+data JobRow { job: Code, date: Day, part: Text?, quantity: Quantity? }
 JobRow is csv.Csv
 
 // Checks the header itself, so that a misspelled `required` can't leave the safety items behind.
@@ -65,7 +77,22 @@ pub fn read_jobs(text: Str, take parts: List<Part>) -> Records {
     add_row(edit job, row, positions, reader.line)
   }
 
+  check_totals(parts, jobs.values())
   Records { parts, weeks: into_weeks(jobs.values()) }
+}
+
+// The search never loads more than the safety items and every job's parts together. If those can be
+// added up, none of its sums can overflow.
+fn check_totals(parts: [Part], jobs: [Job]) {
+  var everything = kits.safety_kit(parts)
+  for job in jobs {
+    for part, quantity in job.needs {
+      everything[part] = quantity.checked_add(everything[part]) else fail TooLarge {}
+    }
+  }
+
+  largest = Limits { weight: Kilograms.units(Int.max_value()), value: Money.units(Int.max_value()) }
+  _ = kits.inspect(parts, everything, largest) catch _ { fail TooLarge {} }
 }
 
 fn add_row(edit job: Job, row: JobRow, positions: Map<Text, Size>, line: Int) {
@@ -79,8 +106,7 @@ fn add_row(edit job: Job, row: JobRow, positions: Map<Text, Size>, line: Int) {
   quantity = row.quantity else fail BadLine { line, problem: "part {code} has no quantity" }
   part = positions.get(code)
     else fail BadLine { line, problem: "part {code} isn't in the parts file" }
-  job.needs[part] = quantity.checked_add(job.needs.get(part) else 0)
-    else fail BadLine { line, problem: "the quantities are too large to add up" }
+  job.needs[part] = quantity.checked_add(job.needs.get(part) else 0) else fail TooLarge {}
 }
 
 // The sort is stable, so one day's jobs stay in the file's order.

@@ -61,6 +61,14 @@ test jobs_problem {
   "a,2026-03-02,,\na,2026-03-03,," => "job a is dated both 2026-03-02 and 2026-03-03, on line 3"
   "a,2026-03-02,belt,0"            => "quantity: has to be at least 1, on line 2"
   "a,2026-02-30,belt,1"            => "date: must be a date, such as 2026-01-02, on line 2"
-  "a,2026-03-02,belt,9223372036854775807\na,2026-03-02,belt,1" =>
-    "the quantities are too large to add up, on line 3"
+  "a,0000-03-01,belt,1"            => "date: can't be in the year 0, on line 2"
+}
+
+test "numbers that are too large to add up are refused" {
+  rows = each(
+    "a,2026-03-02,belt,9223372036854775807\na,2026-03-02,belt,1",
+    "a,2026-03-02,belt,9223372036854775807\nb,2026-03-02,belt,1",
+    "a,2026-03-02,belt,9000000000000000",
+  )
+  expect weeks_of(rows) fails TooLarge {}
 }
