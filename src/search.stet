@@ -1,33 +1,48 @@
 // Looks for the kit that completes the most jobs, by simulated annealing over bundles of parts.
 //
-// Each try adds or removes one bundle. A limit isn't a wall but a price, in jobs, which rises while
-// the van is over the limit and falls while it's under. So the search can add a good bundle first
-// and make room for it afterward. It remembers the best kit that was within both limits.
+// Weight and value each have a price, in jobs, which rises while the van is over that limit and
+// falls while it's under. So the search can add a good bundle first and make room for it afterward.
+// It remembers the best kit that was within both limits.
 import random
 import ./kits { Kit, Limits }
 import ./records { Count, Job, Records }
 import ./van { Score, Van }
 
-// The temperature is about how many jobs a try may lose and still be kept.
-const first_temperature = 0.5
-const last_temperature = 0.1
+// A temperature is about how many jobs a try may lose and still be kept.
+const warm = 0.5
+const cold = 0.05
 
-// How much a price changes after each try.
-const price_step = 1.001
+// How far past a limit the search may go. Without this, a common repair that can't fit would drive
+// the price up until nothing else was worth carrying.
+const overload_percent = 10
+
+// Over one round, a price can change by a factor of e to this power.
+const price_travel = 100.0
 
 // What one gram or one cent costs, in jobs.
-type Price { limit: Int, per_unit: F64, lowest: F64, highest: F64 }
+type Price { limit: Int, per_unit: F64, lowest: F64, highest: F64, step: F64 }
 
 // At the lowest price a whole vanload costs next to nothing, and at the highest one unit costs
 // more than all the jobs.
-fn Price.new(limit: Int, jobs: Int) -> Price {
+fn Price.new(limit: Int, jobs: Int, tries: Int) -> Price {
   vanload = F64(limit) + 1.0
-  Price { limit, per_unit: 1.0 / vanload, lowest: 0.01 / vanload, highest: F64(jobs) + 1.0 }
+  Price {
+    limit,
+    per_unit: F64(jobs) / 10.0 / vanload,
+    lowest: 0.01 / vanload,
+    highest: F64(jobs) + 1.0,
+    step: 1.0 + price_travel / (F64(tries) + price_travel),
+  }
 }
 
 fn Price.adjust(edit self, load: Int) {
-  changed = if load > @limit { @per_unit * price_step } else { @per_unit / price_step }
+  changed = if load > @limit { @per_unit * @step } else { @per_unit / @step }
   @per_unit = changed.clamp(@lowest, @highest)
+}
+
+fn is_within(score: Score, limits: Limits, extra_percent: Int) -> Bool {
+  i128(score.grams) * 100 <= i128(limits.weight.units) * (100 + extra_percent)
+    and i128(score.cents) * 100 <= i128(limits.value.units) * (100 + extra_percent)
 }
 
 // More jobs come first, then less value, and then less weight.
@@ -37,18 +52,32 @@ fn is_better(a: Score, b: Score) -> Bool {
 
 // `start` has to be a kit that the van may carry. The same arguments always give the same kit.
 pub fn improve(records: Records, limits: Limits, start: Kit, tries: Count) -> Kit {
+  // One bundle can win a job in every week, so it takes a hot round to trade the big ones.
+  hot = warm + F64(records.weeks.size) / 4.0
+  rough = anneal(records, limits, start, tries / 3, hot, warm)
+  anneal(records, limits, rough, tries - tries / 3, warm, cold)
+}
+
+fn anneal(
+  records: Records,
+  limits: Limits,
+  start: Kit,
+  tries: Int,
+  first_temperature: F64,
+  last_temperature: F64,
+) -> Kit {
   jobs = records.jobs()
   var van = Van(records, start), rng = random.new(1)
   var best = van.kit(), best_score = van.score
-  var weight = Price(limits.weight.units, jobs.size), value = Price(limits.value.units, jobs.size)
+  var weight = Price(limits.weight.units, jobs.size, tries)
+  var value = Price(limits.value.units, jobs.size, tries)
   if jobs.is_empty() { return best }
 
   for done in 0..tries {
     before = van.score
-    if not change_a_bundle(edit van, jobs, edit rng) { continue }
-
+    change_a_bundle(edit van, jobs, edit rng)
     after = van.score
-    if after.grams <= weight.limit and after.cents <= value.limit and is_better(after, best_score) {
+    if is_within(after, limits, 0) and is_better(after, best_score) {
       best = van.kit()
       best_score = after
     }
@@ -56,9 +85,11 @@ pub fn improve(records: Records, limits: Limits, start: Kit, tries: Count) -> Ki
     gain = F64(after.completed - before.completed)
       - weight.per_unit * F64(after.grams - before.grams)
       - value.per_unit * F64(after.cents - before.cents)
-    temperature =
-      first_temperature * (last_temperature / first_temperature).pow(F64(done) / F64(tries))
-    if gain >= 0.0 or rng.float() < (gain / temperature).exp() { van.keep() } else { van.undo() }
+    progress = F64(done) / F64(tries)
+    temperature = first_temperature * (last_temperature / first_temperature).pow(progress)
+    is_kept =
+      is_within(after, limits, overload_percent) and rng.float() < (gain / temperature).exp()
+    if is_kept { van.keep() } else { van.undo() }
 
     weight.adjust(van.score.grams)
     value.adjust(van.score.cents)
@@ -67,17 +98,11 @@ pub fn improve(records: Records, limits: Limits, start: Kit, tries: Count) -> Ki
   best
 }
 
-// Picks a job. If it's missed, adds its bundle, and otherwise removes one of its parts' bundles.
-// Returns false if that leaves nothing to try.
-fn change_a_bundle(edit van: Van, jobs: [Job], edit rng: random.Rng) -> Bool {
+// Picks a job. If it's missed, adds its bundle, and otherwise removes that of one of its parts.
+fn change_a_bundle(edit van: Van, jobs: [Job], edit rng: random.Rng) {
   job = rng.below(jobs.size)
-  if not van.completes(job) {
-    van.add_bundle(job)
-    return true
-  }
+  if not van.completes(job) { return van.add_bundle(job) }
 
-  part = rng.choice(jobs[job].needs.keys()) else return false
-  if not van.can_spare(part) { return false }
-  van.remove_bundle(part)
-  true
+  part = rng.choice(jobs[job].needs.keys()) else return
+  if van.can_spare(part) { van.remove_bundle(part) }
 }

@@ -1,3 +1,4 @@
+import ./records { Kilograms }
 import ./replay { replay }
 import ./samples { SmallDepot, depot, room_for }
 
@@ -23,6 +24,19 @@ test "of two kits that complete as many jobs, the cheaper is chosen" {
   var records = depot("a|b")
   records.parts[0].value = 2
   expect improve(records, room_for(1), [1, 0, 0, 0, 0, 0], 5000) == [0, 1, 0, 0, 0, 0]
+}
+
+test "a common repair that can't fit doesn't crowd out the rare ones" {
+  var records = depot("a b|".repeat(100) + "c d e f")
+  records.parts[0].weight = 10
+  records.parts[1].weight = 10
+  expect completed(improve(records, room_for(14), nothing, 5000), records) == 104
+}
+
+test "the best repair for its weight is given up when two others fill the van better" {
+  var records = depot("a b c|".repeat(30) + "a|".repeat(20))
+  for part, weight in [6, 5, 5] { records.parts[part].weight = Kilograms.units(1000 * weight) }
+  expect improve(records, room_for(10), [1, 0, 0, 0, 0, 0], 5000) == [0, 1, 1, 0, 0, 0]
 }
 
 // Tries every kit, up to as many of each part as any week asks for.
