@@ -11,11 +11,11 @@ import ./report { report }
 
 // Chooses a van's spare parts by the whole repairs that they make possible.
 data Options {
-  parts: cli.File,  // CSV with the columns part, weight_kg, value, required and perhaps name
-  jobs: cli.File,  // CSV with the columns job, date, part and quantity
-  max_weight: Weight,  // the most that the kit may weigh
-  max_value: Value,  // the most that the kit may be worth
-  tries: Count = 1_000_000,  // how many changes to the kit to try
+  parts: cli.File,         // CSV with the columns part, weight_kg, value, required and perhaps name
+  jobs: cli.File,          // CSV with the columns job, date, part and quantity
+  max_weight: Weight,      // the most that the kit may weigh
+  max_value: Value,        // the most that the kit may be worth
+  tries: Count = 300_000,  // how many changes to the kit to try
 }
 
 Options is cli.Cli {
