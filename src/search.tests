@@ -27,10 +27,10 @@ test "of two kits that complete as many jobs, the cheaper is chosen" {
 }
 
 test "a common repair that can't fit doesn't crowd out the rare ones" {
-  var records = depot("a b|".repeat(100) + "c d e f")
-  records.parts[0].weight = 10
-  records.parts[1].weight = 10
-  expect completed(improve(records, room_for(14), nothing, 5000), records) == 104
+  var records = depot("a b|".repeat(100) + "c d e f ".repeat(10))
+  records.parts[0].weight = 40
+  records.parts[1].weight = 40
+  expect completed(improve(records, room_for(70), nothing, 20_000), records) == 130
 }
 
 test "the best repair for its weight is given up when two others fill the van better" {
