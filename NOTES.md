@@ -12,3 +12,15 @@
 3. A job counts as completed only when every part that it needs is aboard, and a used part stays gone until restocking.
 4. The new kit completes no fewer of the recorded jobs than the old one.
 5. No lost job is hidden: the jobs listed as won and lost are exactly those on which the two kits differ.
+
+## Other rules
+- Jobs are replayed in order of date, and one day's jobs in the order of their first rows.
+- A job's id names one job, so the same id with two dates is refused. Its rows for the same part are added up.
+- A job that needed no parts counts as completed for both kits.
+- Part codes and job ids are matched exactly, apart from spaces around them. A part that's listed twice, or that a job needs and the parts file lacks, is refused.
+- The parts file has to have the column `required`, even if it's all blank, so that a misspelled header can't drop the safety items.
+- A kit may be exactly at a limit. Safety items count toward both limits.
+- The old kit has the safety items, then each part for an average week, and then each for its busiest week, as far as they fit. Parts go in order of units used, and weeks with no jobs don't count toward the average.
+- Of the kits that the search finds with the most completed jobs, it takes the one of least value, and then the lightest. So it may trade jobs one for one to save money.
+- Beyond the safety items, the new kit has no unit that the completed jobs don't use, even if there's room.
+- Input is refused if all the jobs' parts together, with the safety items, come to more than 64 bits hold, in units, grams or cents.
