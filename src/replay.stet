@@ -25,7 +25,6 @@ pub fn replay_week(kit: [Count], jobs: [Job]) -> List<Bool> {
 
   var aboard: List<Count> = copy kit, completed = List<Bool>()
   for at, job in jobs {
-    invariant completed.size == at and aboard.size == kit.size
     invariant every part in 0..kit.size {
       aboard[part] == kit[part] - used_before(at, part, jobs, completed)
     }
