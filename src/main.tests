@@ -1,5 +1,6 @@
 // These tests run the real main, with the real Python, on a simulated machine.
 import server/scenarios { CommandResult, run_command, write_file }
+import ./old_module { OldModule }
 
 const example_parts: [u8] = embed "../example/parts.csv"
 const example_jobs: [u8] = embed "../example/jobs.csv"
@@ -86,5 +87,13 @@ test "the earliest and latest dates, and the largest numbers, get through Python
     result = spares("--max-weight 9223372036854775.807 --max-value 92233720368547758.07")
     expect result.exit_code == 0 and result.stdout.count("2 of 2") == 2
     expect spares("--max-weight 0 --max-value 0").stdout.count("0 of 2") == 2
+  })
+}
+
+test "no list is printed if the old module's answer is wrong" with scenarios {
+  OldModule.replay.answer_next([true])
+  with_example(() => {
+    expect spares("--max-weight 12 --max-value 400")
+      == refused(4, "the old module's replay is wrong")
   })
 }
