@@ -26,6 +26,22 @@ test "of two kits that complete as many jobs, the cheaper is chosen" {
   expect improve(records, room_for(1), [1, 0, 0, 0, 0, 0], 5000) == [0, 1, 0, 0, 0, 0]
 }
 
+test "of two kits with the same count and value, the lighter is chosen" {
+  heavier = each(0, 1)
+  var records = depot("a|b"), start = nothing, expected = nothing
+  records.parts[heavier].weight = 2
+  start[heavier] = 1
+  expected[1 - heavier] = 1
+  expect improve(records, Limits { weight: 9, value: 1 }, start, 5000) == expected
+}
+
+test "a cheaper kit is chosen over a lighter one" {
+  var records = depot("a|b")
+  records.parts[0].value = 2
+  records.parts[1].weight = 2
+  expect improve(records, room_for(2), [1, 0, 0, 0, 0, 0], 5000) == [0, 1, 0, 0, 0, 0]
+}
+
 test "a common repair that can't fit doesn't crowd out the rare ones" {
   var records = depot("a b|".repeat(100) + "c d e f ".repeat(10))
   records.parts[0].weight = 40
@@ -39,8 +55,15 @@ test "the best repair for its weight is given up when two others fill the van be
   expect improve(records, room_for(10), [1, 0, 0, 0, 0, 0], 5000) == [0, 1, 1, 0, 0, 0]
 }
 
+// The jobs missed, the cents and the grams, so a better kit has a lower rank. This fails if the van
+// may not carry the kit.
+fn rank(kit: Kit, records: Records, limits: Limits) -> (Int, Int, Int) {
+  load = kits.inspect(records.parts, kit, limits)
+  (records.jobs().size - completed(kit, records), load.value.units, load.weight.units)
+}
+
 // Tries every kit, up to as many of each part as any week asks for.
-fn most_completed(records: Records, limits: Limits) -> Int {
+fn best_rank(records: Records, limits: Limits) -> (Int, Int, Int)? {
   var all: List<Kit> = [[]]
   for at, part in records.parts {
     var most = part.required
@@ -56,18 +79,12 @@ fn most_completed(records: Records, limits: Limits) -> Int {
     all = longer
   }
 
-  var best = 0
-  for kit in all {
-    _ = kits.inspect(records.parts, kit, limits) catch _ { continue }
-    best = max(best, completed(kit, records))
-  }
-
-  best
+  all.filter_map(kit => some(rank(kit, records, limits)) catch _ { none }).min()
 }
 
 test "on a small depot, it finds as good a kit as trying every one" (small: SmallDepot) {
   records = small.records()
   kit = improve(records, small.limits(), kits.safety_kit(records.parts), 20_000)
   expect kits.inspect(records.parts, kit, small.limits()) succeeds
-  expect completed(kit, records) == most_completed(records, small.limits())
+  expect rank(kit, records, small.limits()) == best_rank(records, small.limits())
 }
