@@ -3,7 +3,7 @@
 import ./kits { Kit, Limits, Load, Refusal, cents, grams, is_allowed }
 import ./old_module { OldModule }
 import ./records { Count, Records }
-import ./replay { replay }
+import ./replay { is_true_replay, replay }
 import ./search
 
 // `completed` has an item for each recorded job.
@@ -20,6 +20,7 @@ pub spec fn is_sound(outcome: Outcome, records: Records, limits: Limits) -> Bool
   is_allowed(records.parts, outcome.kit, limits)
     and outcome.load.weight.units == grams(records.parts, outcome.kit)
     and outcome.load.value.units == cents(records.parts, outcome.kit)
+    and is_true_replay(outcome.kit, records.weeks, outcome.completed)
 }
 
 pub fn compare(records: Records, limits: Limits, tries: Count) -> Comparison {

@@ -19,4 +19,11 @@ pub data Week { jobs: List<Job> }
 
 pub data Records { parts: List<Part>, weeks: List<Week> }
 
-pub fn Records.jobs(self) -> List<Job> { @weeks.flat_map(week => week.jobs) }
+// A job's position, in a replay or a report, is its position in this list.
+pub spec fn all_jobs(weeks: [Week]) -> [Job] { weeks.flat_map(week => week.jobs) }
+
+pub fn Records.jobs(self) -> List<Job> {
+  claim identical(result, all_jobs(@weeks))
+
+  @weeks.flat_map(week => week.jobs)
+}

@@ -1,6 +1,6 @@
 // Which jobs a kit completes on the first visit. This is the rule itself, written plainly. The old
 // module's replay is checked against it, and so is the search's faster one.
-import ./records { Count, Job, Week }
+import ./records { Count, Job, Week, all_jobs }
 
 // How many of a part the completed jobs among the first `end` have used.
 spec fn used_before(end: Int, part: Int, jobs: [Job], completed: [Bool]) -> Int {
@@ -15,13 +15,31 @@ spec fn has_all_aboard(at: Int, kit: [Count], jobs: [Job], completed: [Bool]) ->
   }
 }
 
-pub fn replay_week(kit: [Count], jobs: [Job]) -> List<Bool> {
-  // A job is completed exactly when all that it needs is still aboard.
-  claim result.size == jobs.size
-  claim every at in 0..jobs.size { result[at] == has_all_aboard(at, kit, jobs, result) }
+// A job is completed exactly when all that it needs is still aboard.
+spec fn follows_rule(kit: [Count], jobs: [Job], completed: [Bool]) -> Bool {
+  completed.size == jobs.size
+    and every at in 0..jobs.size { completed[at] == has_all_aboard(at, kit, jobs, completed) }
+}
 
-  // The engineer is never counted on to fit more of a part than the van set out with.
-  claim every part in 0..kit.size { used_before(jobs.size, part, jobs, result) <= kit[part] }
+// The engineer is never counted on to fit more of a part than the van set out with.
+spec fn stays_within_kit(kit: [Count], jobs: [Job], completed: [Bool]) -> Bool {
+  every part in 0..kit.size { used_before(jobs.size, part, jobs, completed) <= kit[part] }
+}
+
+// `completed` has one answer for each job, in order, and every week starts with the whole kit.
+pub spec fn is_true_replay(kit: [Count], weeks: [Week], completed: [Bool]) -> Bool {
+  completed.size == all_jobs(weeks).size and every at, week in weeks {
+    start = all_jobs(weeks[..at]).size
+    end = start + week.jobs.size
+    end <= completed.size
+      and follows_rule(kit, week.jobs, completed[start..end])
+      and stays_within_kit(kit, week.jobs, completed[start..end])
+  }
+}
+
+pub fn replay_week(kit: [Count], jobs: [Job]) -> List<Bool> {
+  claim follows_rule(kit, jobs, result)
+  claim stays_within_kit(kit, jobs, result)
 
   var aboard: List<Count> = copy kit, completed = List<Bool>()
   for at, job in jobs {
@@ -63,7 +81,22 @@ fn take_parts(edit aboard: [Count], job: Job) -> Bool {
   true
 }
 
-// Has an item for each job, in order. Every week starts with the whole kit.
 pub fn replay(kit: [Count], weeks: [Week]) -> List<Bool> {
-  weeks.flat_map(week => replay_week(kit, week.jobs))
+  claim is_true_replay(kit, weeks, result)
+
+  completed = weeks.flat_map(week => replay_week(kit, week.jobs))
+  proof weeks_join_up(kit, weeks, weeks.size)
+  completed
+}
+
+proof fn weeks_join_up(kit: [Count], weeks: [Week], end: Int) {
+  require 0 <= end <= weeks.size
+  require every week in weeks { replay_week(kit, week.jobs) returns _ }
+  claim is_true_replay(
+    kit,
+    weeks[..end],
+    weeks[..end].flat_map(week => replay_week(kit, week.jobs)),
+  )
+
+  if end > 0 { weeks_join_up(kit, weeks, end - 1) }
 }
