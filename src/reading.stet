@@ -1,8 +1,13 @@
 // Reads the parts file and the jobs file, which are both CSV.
+part proofs/reading
+
 import csv
 import time
 import ./kits { Limits }
-import ./records { Count, Job, Kilograms, Money, Part, Quantity, Records, Value, Week, Weight }
+import ./records {
+  Count, Job, Kilograms, Money, Part, Quantity, Records, Value, Week, Weight, all_jobs,
+  are_calendar_weeks, week_number,
+}
 
 pub data BadLine { line: Int, problem: Text }
 
@@ -109,8 +114,21 @@ fn add_row(edit job: Job, row: JobRow, positions: Map<Text, Size>, line: Int) {
   job.needs[part] = quantity.checked_add(job.needs.get(part) else 0) else fail TooLarge {}
 }
 
-// The sort is stable, so one day's jobs stay in the file's order.
 fn into_weeks(take jobs: List<Job>) -> List<Week> {
+  // No job is lost, repeated or changed.
+  claim is_permutation(all_jobs(result), old jobs)
+
+  // The jobs are in order of date, and one day's stay in the order that they had.
+  claim all_jobs(result).sorted((a, b) => a.date < b.date)
+  claim keeps_ties(all_jobs(result), old jobs, (a, b) => a.date < b.date)
+
+  claim are_calendar_weeks(result)
+
   jobs.sort_by(job => job.date)
-  jobs.chunks_by(job => job.date.monday()).map(week => Week { jobs: week })
+  weeks = jobs.chunks_by(job => job.date.monday()).map(week => Week { jobs: week })
+  proof runs_join_up(jobs)
+  proof flat_map_same(weeks, week => week.jobs, runs(jobs), run => run)
+  prove identical(all_jobs(weeks), jobs)
+  proof runs_are_weeks(jobs)
+  weeks
 }

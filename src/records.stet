@@ -22,6 +22,20 @@ pub data Records { parts: List<Part>, weeks: List<Week> }
 // A job's position, in a replay or a report, is its position in this list.
 pub spec fn all_jobs(weeks: [Week]) -> [Job] { weeks.flat_map(week => week.jobs) }
 
+// Numbers the weeks that run from Monday to Sunday. Day 0, 1970-01-01, was a Thursday.
+pub spec fn week_number(job: Job) -> Int { (time.epoch_day(job.date) + 3).floor_div(7) }
+
+// No week is empty, and two jobs share a week exactly when no Monday morning comes between them.
+pub spec fn are_calendar_weeks(weeks: [Week]) -> Bool {
+  (every week in weeks { week.jobs.size > 0 }) and every i, one in weeks {
+    every j, other in weeks {
+      every a in one.jobs {
+        every b in other.jobs { (week_number(a) == week_number(b)) == (i == j) }
+      }
+    }
+  }
+}
+
 pub fn Records.jobs(self) -> List<Job> {
   claim identical(result, all_jobs(@weeks))
 

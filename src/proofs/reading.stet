@@ -1,0 +1,57 @@
+// Why the runs of sorted jobs that share a Monday are the calendar's weeks.
+part of reading
+
+spec fn runs(jobs: [Job]) -> List<List<Job>> { jobs.chunks_by(job => job.date.monday()) }
+
+proof fn runs_join_up(jobs: [Job]) {
+  claim identical(runs(jobs).flat_map(run => run), jobs)
+  decreases jobs.size
+
+  if jobs.size > 0 {
+    first = runs(jobs)[0]
+    rest = jobs[first.size..]
+    runs_join_up(rest)
+    prove identical(runs(jobs), [first] + runs(rest))
+    flat_map_join([first], runs(rest), run => run)
+  }
+}
+
+proof fn dates_agree_with_weeks(a: Job, b: Job) {
+  claim (a.date.monday() == b.date.monday()) == (week_number(a) == week_number(b))
+  claim if not b.date < a.date { week_number(a) <= week_number(b) }
+
+  time.epoch_day_is_monotonic(b.date, a.date)
+  time.epoch_day_round_trip(a.date)
+  time.epoch_day_round_trip(b.date)
+  time.epoch_day_round_trip(a.date.monday())
+  time.epoch_day_round_trip(b.date.monday())
+}
+
+proof fn runs_are_weeks(jobs: [Job]) {
+  require jobs.sorted((a, b) => a.date < b.date)
+  claim every run in runs(jobs) {
+    every job in run { week_number(job) == week_number(run[0]) }
+  }
+
+  claim every run in runs(jobs) { week_number(jobs[0]) <= week_number(run[0]) }
+  claim every j, later in runs(jobs) {
+    every i in 0..j { week_number(runs(jobs)[i][0]) < week_number(later[0]) }
+  }
+
+  decreases jobs.size
+
+  if jobs.size > 0 {
+    first = runs(jobs)[0]
+    rest = jobs[first.size..]
+    runs_are_weeks(rest)
+    prove identical(runs(jobs), [first] + runs(rest))
+    prove every job in first { week_number(job) == week_number(jobs[0]) } by {
+      dates_agree_with_weeks(job, jobs[0])
+    }
+
+    if rest.size > 0 {
+      dates_agree_with_weeks(jobs[0], rest[0])
+      prove week_number(jobs[0]) < week_number(rest[0])
+    }
+  }
+}
