@@ -1,5 +1,5 @@
 // Reads the parts file and the jobs file, which are both CSV.
-part proofs/reading
+part reading_terms, proofs/reading
 
 import csv
 import time
@@ -48,11 +48,28 @@ fn open(text: Str, columns: [Str]) -> csv.Reader {
   reader
 }
 
+// This has a name so that a claim can count the rows apart from the header.
+fn next_row(edit reader: csv.Reader) -> Bool { reader.next() }
+
+fn decode_part_row(reader: csv.Reader) -> PartRow {
+  reader.decode<PartRow>(csv.RecordOptions { allow_missing: ["name"], trim_cells: true })
+}
+
 pub fn read_parts(text: Str) -> List<Part> {
+  // No part is left out, so no safety item is.
+  claim if succeeds {
+    has_reached_end(result.size) and are_parts_of(result, part_rows())
+  }
+
+  claim if succeeds { has_unique_codes(result) }
+
   var reader = open(text, ["part", "weight_kg", "value", "required"])
   var parts = List<Part>(), codes = Set<Text>()
-  while reader.next() {
-    row = reader.decode<PartRow>(csv.RecordOptions { allow_missing: ["name"], trim_cells: true })
+  while next_row(edit reader) {
+    invariant are_parts_of(parts, part_rows()) and next_row.calls.size == parts.size
+    invariant has_unique_codes(parts) and every part in parts { codes.has(part.code) }
+
+    row = decode_part_row(reader)
     if codes.has(row.part) {
       fail BadLine { line: reader.line, problem: "part {row.part} is listed twice" }
     }
@@ -70,20 +87,75 @@ pub fn read_parts(text: Str) -> List<Part> {
   parts
 }
 
-// A job has a row for each of its parts, and those rows needn't be next to each other.
 pub fn read_jobs(text: Str, take parts: List<Part>) -> Records {
-  var positions = Map<Text, Size>()
-  for position, part in parts { positions[part.code] = position }
-
-  var reader = open(text, ["job", "date", "part", "quantity"]), jobs = Map<Text, Job>()
-  while reader.next() {
-    row = reader.decode<JobRow>(csv.RecordOptions { trim_cells: true })
-    edit job = jobs.get_or_insert(row.job, Job { id: row.job, date: row.date, needs: Map() })
-    add_row(edit job, row, positions, reader.line)
+  proved require has_unique_codes(parts)
+  claim if succeeds { result.parts == old parts }
+  claim if succeeds {
+    any gather_jobs(from, known) returned jobs {
+      from == text and known == result.parts and is_schedule_of(result.weeks, jobs)
+    }
   }
 
-  check_totals(parts, jobs.values())
-  Records { parts, weeks: into_weeks(jobs.values()) }
+  jobs = gather_jobs(text, parts)
+  check_totals(parts, jobs)
+  Records { parts, weeks: into_weeks(jobs) }
+}
+
+fn decode_job_row(reader: csv.Reader) -> JobRow {
+  reader.decode<JobRow>(csv.RecordOptions { trim_cells: true })
+}
+
+// A job has a row for each of its parts, and those rows needn't be next to each other.
+fn gather_jobs(text: Str, parts: [Part]) -> List<Job> {
+  proved require has_unique_codes(parts)
+
+  // No row is skipped, and no job is made up.
+  claim if succeeds { has_reached_end(job_rows().size) }
+  claim if succeeds {
+    every row in job_rows() {
+      any job in result { job.id == row.job }
+    }
+  }
+
+  claim if succeeds {
+    every job in result { agrees_with_rows(job, job_rows(), parts) }
+  }
+
+  // Each job comes once, in the order of its first row.
+  claim if succeeds { result.map(job => job.id) == ids_in(job_rows()) }
+  claim if succeeds {
+    every j, later in result {
+      every i in 0..j { result[i].id != later.id }
+    }
+  }
+
+  positions = positions_by_code(parts)
+  var reader = open(text, ["job", "date", "part", "quantity"]), jobs = Map<Text, Job>()
+  while next_row(edit reader) {
+    invariant every id, job in jobs { job.id == id and agrees_with_rows(job, job_rows(), parts) }
+    invariant every row in job_rows() { jobs.has(row.job) }
+    invariant jobs.entry_list().map(entry => entry.key) == ids_in(job_rows())
+    invariant next_row.calls.size == job_rows().size
+
+    spec earlier = job_rows()
+    row = decode_job_row(reader)
+    prove identical(job_rows(), earlier + [row])
+    proof others_are_unchanged(jobs, earlier, row, parts)
+    edit job = jobs.get_or_insert(row.job, Job { id: row.job, date: row.date, needs: Map() })
+    spec before = job
+    add_row(edit job, row, positions, reader.line)
+    proof one_more_row(job, before, earlier, row, parts, positions)
+  }
+
+  jobs.values()
+}
+
+fn positions_by_code(parts: [Part]) -> Map<Text, Size> {
+  claim if has_unique_codes(parts) { finds_each_part(result, parts) }
+
+  var positions = Map<Text, Size>()
+  for position, part in parts { positions[part.code] = position }
+  positions
 }
 
 // The search never loads more than the safety items and every job's parts together. If those can be
@@ -101,6 +173,8 @@ fn check_totals(parts: [Part], jobs: [Job]) {
 }
 
 fn add_row(edit job: Job, row: JobRow, positions: Map<Text, Size>, line: Int) {
+  claim if succeeds { has_row_added(job, old job, row, positions) }
+
   if row.date != job.date {
     fail BadLine { line, problem: "job {job.id} is dated both {job.date} and {row.date}" }
   }
@@ -115,14 +189,7 @@ fn add_row(edit job: Job, row: JobRow, positions: Map<Text, Size>, line: Int) {
 }
 
 fn into_weeks(take jobs: List<Job>) -> List<Week> {
-  // No job is lost, repeated or changed.
-  claim is_permutation(all_jobs(result), old jobs)
-
-  // The jobs are in order of date, and one day's stay in the order that they had.
-  claim all_jobs(result).sorted((a, b) => a.date < b.date)
-  claim keeps_ties(all_jobs(result), old jobs, (a, b) => a.date < b.date)
-
-  claim are_calendar_weeks(result)
+  claim is_schedule_of(result, old jobs)
 
   jobs.sort_by(job => job.date)
   weeks = jobs.chunks_by(job => job.date.monday()).map(week => Week { jobs: week })

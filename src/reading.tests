@@ -40,6 +40,19 @@ test "jobs are put in order of date, and one day's keep the file's order" {
     == ["y z x", "far"]
 }
 
+test "a job's place in its day is that of its first row" {
+  expect ids_by_week("z,2026-03-03,belt,1\ny,2026-03-03,belt,1\nz,2026-03-03,seal,1") == ["z y"]
+}
+
+test "ids and codes are matched exactly, apart from spaces around them" {
+  expect ids_by_week("a,2026-03-02,belt,1\n a ,2026-03-02, belt ,1\nA,2026-03-02,,") == ["a A"]
+  expect jobs_problem("a,2026-03-02,BELT,1") == "part BELT isn't in the parts file, on line 2"
+}
+
+test "the same week of another year is another week, and an idle week isn't one" {
+  expect ids_by_week("a,2025-03-03,,\nb,2026-03-02,,\nc,2026-03-16,,") == ["a", "b", "c"]
+}
+
 test "there may be no jobs" { expect weeks_of("").is_empty() }
 
 test parts_problem {

@@ -1,6 +1,7 @@
-// Why the runs of sorted jobs that share a Monday are the calendar's weeks.
+// The lemmas behind the claims in reading.stet.
 part of reading
 
+// The runs of neighboring jobs that share a Monday.
 spec fn runs(jobs: [Job]) -> List<List<Job>> { jobs.chunks_by(job => job.date.monday()) }
 
 proof fn runs_join_up(jobs: [Job]) {
@@ -54,4 +55,24 @@ proof fn runs_are_weeks(jobs: [Job]) {
       prove week_number(jobs[0]) < week_number(rest[0])
     }
   }
+}
+
+proof fn others_are_unchanged(jobs: Map<Text, Job>, rows: [JobRow], row: JobRow, parts: [Part]) {
+  require every id, job in jobs { job.id == id and agrees_with_rows(job, rows, parts) }
+  claim every id, job in jobs { id == row.job or agrees_with_rows(job, rows + [row], parts) }
+}
+
+proof fn one_more_row(
+  job: Job,
+  before: Job,
+  rows: [JobRow],
+  row: JobRow,
+  parts: [Part],
+  positions: Map<Text, Size>,
+) {
+  require finds_each_part(positions, parts), has_row_added(job, before, row, positions)
+  require before.id == row.job
+  require agrees_with_rows(before, rows, parts)
+    or (before.needs.size == 0 and every other in rows { other.job != row.job })
+  claim agrees_with_rows(job, rows + [row], parts)
 }
