@@ -1,5 +1,6 @@
 // Sets the new kit beside the old one. Nothing is proved about the Python or the search, so what
 // they return is checked here.
+import glue
 import ./kits { Kit, Limits, Load, Refusal, cents, grams, is_allowed }
 import ./old_module { OldModule }
 import ./records { Count, Records }
@@ -39,6 +40,46 @@ pub fn compare(records: Records, limits: Limits, tries: Count) -> Comparison {
       >= result.popular.completed.count(is_done => is_done)
   }
 
+  // The baseline is the old module's own kit, for these jobs and these limits.
+  claim before OldModule.popular_kit(given, allowed) {
+    identical(given, records) and allowed == limits
+  }
+
+  claim if succeeds {
+    last OldModule.popular_kit returned kit and kit == result.popular.kit
+  }
+
+  // The search's kit is the new one, unless it breaks a rule or completes fewer jobs.
+  claim if succeeds {
+    last search.improve returned proposal
+      and result.chosen.kit
+        == if is_allowed(records.parts, proposal, limits)
+            and replay(proposal, records.weeks).count(is_done => is_done)
+              >= result.popular.completed.count(is_done => is_done) {
+                proposal
+              } else {
+                result.popular.kit
+              }
+  }
+
+  // The safety items are blamed exactly when there's no kit that the van may carry.
+  claim (fails Failure.safety_items_refused(_))
+    == not is_allowed(records.parts, kits.required_counts(records.parts), limits)
+  claim if fails Failure.safety_items_refused(_) {
+    every kit: Kit { not is_allowed(records.parts, kit, limits) }
+  }
+
+  // Otherwise there's an answer, unless the old module fails or is wrong.
+  claim if fails glue.LibraryError { OldModule.popular_kit failed _ or OldModule.replay failed _ }
+  claim if fails Failure.old_kit_refused(_) {
+    any OldModule.popular_kit(_, _) returned kit { not is_allowed(records.parts, kit, limits) }
+  }
+
+  claim if fails Failure.wrong_replay {
+    any OldModule.replay(_, kit) returned completed { completed != replay(kit, records.weeks) }
+  }
+
+  proof kits.safety_kit_is_least(records.parts, limits)
   _ = kits.inspect(records.parts, kits.safety_kit(records.parts), limits) catch refusal {
     fail Failure.safety_items_refused(refusal)
   }

@@ -80,4 +80,28 @@ proof fn later_parts_only_add(parts: [Part], kit: [Count], end: Int) {
   if end < parts.size { later_parts_only_add(parts, kit, end + 1) }
 }
 
-pub fn safety_kit(parts: [Part]) -> Kit { parts.map(part => part.required) }
+pub spec fn required_counts(parts: [Part]) -> [Count] { parts.map(part => part.required) }
+
+pub fn safety_kit(parts: [Part]) -> Kit {
+  claim result == required_counts(parts)
+
+  parts.map(part => part.required)
+}
+
+// If the van may carry any kit, it may carry the safety items alone.
+pub proof fn safety_kit_is_least(parts: [Part], limits: Limits) {
+  claim every kit: Kit {
+    if is_allowed(parts, kit, limits) { is_allowed(parts, required_counts(parts), limits) }
+  } by {
+    fewer_units_add_up_to_less(parts, required_counts(parts), kit, parts.size)
+  }
+}
+
+proof fn fewer_units_add_up_to_less(parts: [Part], less: [Count], more: [Count], end: Int) {
+  require 0 <= end <= parts.size, less.size == parts.size, more.size == parts.size
+  require every at in 0..parts.size { less[at] <= more[at] }
+  claim grams_before(end, parts, less) <= grams_before(end, parts, more)
+  claim cents_before(end, parts, less) <= cents_before(end, parts, more)
+
+  if end > 0 { fewer_units_add_up_to_less(parts, less, more, end - 1) }
+}
