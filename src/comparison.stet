@@ -116,6 +116,8 @@ pub fn jobs_gained(winner: [Bool], loser: [Bool]) -> List<Size> {
   }
 
   claim every at in 1..result.size { result[at - 1] < result[at] }
+  claim result
+    == range_list(0, winner.size).filter(at => winner.get(at) == true and loser.get(at) == false)
 
   var gained = List<Size>()
   for job, is_done in winner {

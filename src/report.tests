@@ -1,0 +1,21 @@
+import ./samples { depot, room_for }
+
+test "a line break in a name or an id can't forge a row, or hide a lost job" {
+  var records = depot("a|b")
+  records.parts[0].value = 2
+  records.parts[1].name = "Belt\nc  9  9"
+  records.weeks[0].jobs[0].id = "1\nJobs lost: none"
+  text = report(records, room_for(1), comparison.compare(records, room_for(1), 5000))
+  lines = text.lines()
+  expect lines[..4] == [
+    "Parts to stock: 1",
+    "Part  Stock  Was  Required  Name",
+    "b         1    0            Belt\u{fffd}c  9  9",
+    "",
+  ]
+  expect lines.last_items(3) == [
+    "Jobs lost: 1",
+    "Job                Date        Needs",
+    "1\u{fffd}Jobs lost: none  2026-03-02  1 x a",
+  ]
+}
