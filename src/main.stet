@@ -42,6 +42,13 @@ fn read_text(file: cli.File) -> Text {
 }
 
 fn read_records(options: Options) -> Records {
+  claim if succeeds {
+    last reading.read_parts returned parts
+      and result.parts == parts
+      and last reading.read_jobs returned records
+      and identical(result, records)
+  }
+
   parts_text = read_text(options.parts)
   parts = reading.read_parts(parts_text) catch e {
     fail Failure { problem: :bad_input, message: "{options.parts}: {e}" }
@@ -71,6 +78,27 @@ fn explain(failure: comparison.Failure) -> Failure {
 }
 
 fn run(options: Options) {
+  // The kits are compared on the records that were read, and within the limits that were given.
+  claim before comparison.compare(records, limits, _) {
+    last read_records returned found
+      and identical(records, found)
+      and limits.weight == options.max_weight
+      and limits.value == options.max_value
+  }
+
+  // Nothing is printed but the report of that comparison, and a run that succeeds has printed it.
+  claim before report(records, limits, both) {
+    last comparison.compare(given, allowed, _) returned compared
+      and identical(records, given)
+      and limits == allowed
+      and both == compared
+  }
+
+  claim before io.write_stdout(bytes) { last report returned text and bytes == text.bytes }
+  claim never uses Stdout except [io.write_stdout]
+  claim io.write_stdout.calls.size <= 1
+  claim if succeeds { io.write_stdout returned _ }
+
   records = read_records(options)
   limits = Limits { weight: options.max_weight, value: options.max_value }
   both = comparison.compare(records, limits, options.tries) catch e {
