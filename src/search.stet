@@ -52,6 +52,14 @@ fn is_better(a: Score, b: Score) -> Bool {
 
 // `start` has to be a kit that the van may carry. The same arguments always give the same kit.
 pub fn improve(records: Records, limits: Limits, start: Kit, tries: Count) -> Kit {
+  // No round's work is thrown away: each starts from the last one's kit, and the last gives the
+  // answer.
+  claim before anneal(_, _, from, _, _, _) {
+    anneal never called or (last anneal returned kit and from == kit)
+  }
+
+  claim last anneal returned kit and result == kit
+
   // One bundle can win a job in every week, so it takes a hot round to trade the big ones.
   hot = warm + F64(records.weeks.size) / 4.0
   rough = anneal(records, limits, start, tries / 3, hot, warm)

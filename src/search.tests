@@ -1,6 +1,6 @@
-import ./records { Kilograms }
+import ./records { Kilograms, Money }
 import ./replay { replay }
-import ./samples { SmallDepot, depot, room_for }
+import ./samples { Few, SmallDepot, depot, room_for }
 
 const nothing: Kit = [0, 0, 0, 0, 0, 0]
 
@@ -87,4 +87,29 @@ test "on a small depot, it finds as good a kit as trying every one" (small: Smal
   kit = improve(records, small.limits(), kits.safety_kit(records.parts), 20_000)
   expect kits.inspect(records.parts, kit, small.limits()) succeeds
   expect rank(kit, records, small.limits()) == best_rank(records, small.limits())
+}
+
+test "however few the tries, the kit is no worse than the start, and has no unit to spare" (
+  small: SmallDepot,
+  extra: [Few; 4],
+  tries: u8,
+) {
+  records = small.records()
+  start: Kit = List.filled_by(4, part => records.parts[part].required + extra[part])
+
+  // The limits leave just the depot's spare room beyond the starting kit.
+  load = kits.inspect(records.parts, start, Limits { weight: 1000, value: 1000 })
+  limits = Limits {
+    weight: Kilograms.units(load.weight.units + small.spare_grams),
+    value: Money.units(load.value.units + small.spare_cents),
+  }
+
+  kit = improve(records, limits, start, tries)
+  expect rank(kit, records, limits) <= rank(start, records, limits)
+  for at, part in records.parts {
+    if kit[at] == part.required { continue }
+    var smaller = copy kit
+    smaller[at] -= 1
+    expect replay(smaller, records.weeks) != replay(kit, records.weeks)
+  }
 }
