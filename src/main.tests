@@ -1,4 +1,5 @@
 // These tests run the real main, with the real Python, on a simulated machine.
+import glue
 import server/scenarios { CommandResult, run_command, write_file }
 import ./old_module { OldModule }
 
@@ -95,5 +96,21 @@ test "no list is printed if the old module's answer is wrong" with scenarios {
   with_example(() => {
     expect spares("--max-weight 12 --max-value 400")
       == refused(4, "the old module's replay is wrong")
+  })
+}
+
+test "no list is printed if the old module leaves out a safety item" with scenarios {
+  OldModule.popular_kit.answer_next([1, 0, 0, 0, 0, 0, 0, 0, 0, 2])
+  with_example(() => {
+    expect spares("--max-weight 12 --max-value 400")
+      == refused(4, "the old module's kit lacks a safety item")
+  })
+}
+
+test "no list is printed if the old module raises an exception" with scenarios {
+  OldModule.replay.answer_next(glue.LibraryError { message: "KeyError: 3" })
+  with_example(() => {
+    expect spares("--max-weight 12 --max-value 400")
+      == refused(4, "the old module failed: KeyError: 3")
   })
 }

@@ -32,6 +32,16 @@ test "a part that doesn't fit is passed over for the next" {
   expect OldModule.popular_kit(records, room_for(1)) == [0, 1, 0, 0, 0, 0]
 }
 
+// As floats, 1.001 * 1000 and 0.29 * 100 both come to just under a whole number.
+test "weights and values reach Python exactly" {
+  var records = depot("a")
+  records.parts[0].weight = 1.001
+  records.parts[0].value = 0.29
+  expect OldModule.popular_kit(records, Limits { weight: 1.001, value: 0.29 })[0] == 1
+  expect OldModule.popular_kit(records, Limits { weight: 1.000, value: 0.29 })[0] == 0
+  expect OldModule.popular_kit(records, Limits { weight: 1.001, value: 0.28 })[0] == 0
+}
+
 // The rule in NOTES.md, followed one unit at a time.
 fn plain_popular_kit(records: Records, limits: Limits) -> Kit {
   // For each part, how many units each week asked for.

@@ -1,3 +1,5 @@
+import ./samples { SmallDepot }
+
 const parts_file = "part,weight_kg,value,required\nbelt,0.4,12.50,\nseal,0.015,3,\n"
 
 fn weeks_of(rows: Str) -> List<Week> {
@@ -55,6 +57,27 @@ test "the same week of another year is another week, and an idle week isn't one"
 
 test "there may be no jobs" { expect weeks_of("").is_empty() }
 
+// The claims only cover a file that's accepted, so this also shows that a valid one is.
+test "a depot that's written out, latest week first, reads back" (small: SmallDepot) {
+  var records = small.records(), parts_text = "part,weight_kg,value,required\n", rows = ""
+  for part in records.parts {
+    parts_text.add("{part.code},{part.weight},{part.value},{part.required}\n")
+  }
+
+  for number, edit week in reverse records.weeks {
+    for at, edit job in week.jobs {
+      job.id = "{number}.{at}"
+      job.date = job.date.plus_days(2 * at) else panic("the samples are in 2026")
+      if job.needs.is_empty() { rows.add("{job.id},{job.date},,\n") }
+      for part, quantity in job.needs {
+        rows.add("{job.id},{job.date},{records.parts[part].code},1\n".repeat(quantity))
+      }
+    }
+  }
+
+  expect read_jobs("job,date,part,quantity\n{rows}", read_parts(parts_text)) == records
+}
+
 test parts_problem {
   ""                                         => "there's no column named part, on line 1"
   "part,weight_kg,value,requird\n"           => "there's no column named required, on line 1"
@@ -75,6 +98,14 @@ test jobs_problem {
   "a,2026-03-02,belt,0"            => "quantity: has to be at least 1, on line 2"
   "a,2026-02-30,belt,1"            => "date: must be a date, such as 2026-01-02, on line 2"
   "a,0000-03-01,belt,1"            => "date: can't be in the year 0, on line 2"
+}
+
+test "the safety items count toward what has to be added up" {
+  parts = read_parts("part,weight_kg,value,required\npin,0,0,1")
+  expect read_jobs(
+    "job,date,part,quantity\na,2026-03-02,pin,9223372036854775807",
+    parts,
+  ) fails TooLarge {}
 }
 
 test "numbers that are too large to add up are refused" {

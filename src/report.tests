@@ -19,3 +19,18 @@ test "a line break in a name or an id can't forge a row, or hide a lost job" {
     "1\u{fffd}Jobs lost: none  2026-03-02  1 x a",
   ]
 }
+
+test "the old kit's counts are shown, for the parts that stay and those that go" {
+  var records = depot("aaaaaaaab|aaaaaaaab|ccc|ccc")
+  records.parts[2].required = 1
+  text = report(records, room_for(6), comparison.compare(records, room_for(6), 5000))
+  expect text.lines()[..7] == [
+    "Parts to stock: 1",
+    "Part  Stock  Was  Required  Name",
+    "c         3    2         1",
+    "",
+    "Parts no longer stocked: 1",
+    "Part  Was  Name",
+    "a       4",
+  ]
+}
