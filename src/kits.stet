@@ -60,6 +60,8 @@ pub fn inspect(parts: [Part], kit: [Count], limits: Limits) -> Load {
     // These are exact, however large the numbers are.
     new_weight = i128(weight) + i128(part.weight.units) * kit[at]
     new_value = i128(value) + i128(part.value.units) * kit[at]
+
+    // The later parts only add to these, so a kit that's over a limit here is over it in the end.
     proof later_parts_only_add(parts, kit, at + 1)
     if new_weight > limits.weight.units { fail Refusal.too_heavy }
     if new_value > limits.value.units { fail Refusal.too_valuable }

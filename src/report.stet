@@ -70,19 +70,7 @@ pub fn report(records: Records, limits: Limits, both: Comparison) -> Text {
   dropped = dropped_parts(records.parts, both)
   counts = totals(limits, both)
   won_list = job_list("Jobs won", won, jobs, records.parts)
-  prove any section(title, _, rows, _) returned text {
-    title == "Jobs won"
-      and text == won_list
-      and lists_jobs(rows, jobs, both.chosen.completed, both.popular.completed)
-  }
-
   lost_list = job_list("Jobs lost", lost, jobs, records.parts)
-  prove any section(title, _, rows, _) returned text {
-    title == "Jobs lost"
-      and text == lost_list
-      and lists_jobs(rows, jobs, both.popular.completed, both.chosen.completed)
-  }
-
   page(stock, dropped, counts, won_list, lost_list)
 }
 

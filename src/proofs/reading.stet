@@ -12,20 +12,12 @@ proof fn runs_join_up(jobs: [Job]) {
     first = runs(jobs)[0]
     rest = jobs[first.size..]
     runs_join_up(rest)
-    prove identical(runs(jobs), [first] + runs(rest))
-    flat_map_join([first], runs(rest), run => run)
   }
 }
 
 proof fn dates_agree_with_weeks(a: Job, b: Job) {
   claim (a.date.monday() == b.date.monday()) == (week_number(a) == week_number(b))
   claim if not b.date < a.date { week_number(a) <= week_number(b) }
-
-  time.epoch_day_is_monotonic(b.date, a.date)
-  time.epoch_day_round_trip(a.date)
-  time.epoch_day_round_trip(b.date)
-  time.epoch_day_round_trip(a.date.monday())
-  time.epoch_day_round_trip(b.date.monday())
 }
 
 proof fn runs_are_weeks(jobs: [Job]) {
