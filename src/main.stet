@@ -117,6 +117,8 @@ fn run(options: Options) {
 }
 
 fn main() -> u8 {
+  claim never uses Stdout except [run, cli.read, cli.report]
+
   options = cli.read<Options>("spares") catch e { return cli.report(e) }
   run(options) catch failure {
     return io.report(failure.problem.exit_code, "spares: {system.unquoted_line(failure.message)}")
