@@ -20,7 +20,8 @@
 - Part codes and job ids are matched exactly, apart from spaces around them. A part that's listed twice, or that a job needs and the parts file lacks, is refused.
 - The parts file has to have the column `required`, even if it's all blank, so that a misspelled header can't drop the safety items.
 - A kit may be exactly at a limit. Safety items count toward both limits.
-- The old kit has the safety items, then each part for an average week, and then each for its busiest week, as far as they fit. Parts go in order of units used, and weeks with no jobs don't count toward the average.
+- The old kit has the safety items, then each part for an average week, and then each for its busiest week, as far as they fit. Parts go in order of total units used, with ties in the order of the parts file, and one that doesn't fit is passed over. The average is rounded up, and weeks with no jobs don't count toward it.
 - Of the kits that the search finds with the most completed jobs, it takes the one of least value, and then the lightest. So it may trade jobs one for one to save money.
 - Beyond the safety items, the new kit has no unit that the completed jobs don't use, even if there's room.
-- Input is refused if all the jobs' parts together, with the safety items, come to more than 64 bits hold, in units, grams or cents.
+- Input is refused if all the jobs' parts together, with the safety items, come to more than 2^63 - 1 grams, cents, or units of any one part.
+- A line break or other control character in a name, a code or an id is printed as U+FFFD, so that it can't forge or hide a row.
