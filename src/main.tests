@@ -77,6 +77,14 @@ test "bad input is refused, with its file and line" with scenarios {
   })
 }
 
+test "a no-break space after an id doesn't let half of a repair count as completed" with scenarios {
+  with_example(() => {
+    write_file("parts", "part,weight_kg,value,required\nBELT,1,1,\nTENS,1,1,\n")
+    write_file("jobs", "job,date,part,quantity\n7,2026-11-02,BELT,1\n7\u{a0},2026-11-02,TENS,1\n")
+    expect spares("--max-weight 1 --max-value 9").stdout.count("0 of 1") == 2
+  })
+}
+
 test "the earliest and latest dates, and the largest numbers, get through Python and the search"
     with scenarios {
   with_example(() => {
