@@ -51,6 +51,54 @@ test "ids and codes are matched exactly, apart from spaces around them" {
   expect jobs_problem("a,2026-03-02,BELT,1") == "part BELT isn't in the parts file, on line 2"
 }
 
+// Every character that Unicode counts as a space.
+const spaces = "\t\n\u{b}\u{c}\r \u{85}\u{a0}\u{1680}\u{2000}\u{2001}\u{2002}\u{2003}\u{2004}"
+  + "\u{2005}\u{2006}\u{2007}\u{2008}\u{2009}\u{200a}\u{2028}\u{2029}\u{202f}\u{205f}\u{3000}"
+
+// Each ~ is a place for spaces.
+const spaced_parts = """
+  "~part~","~name~","~weight_kg~","~value~","~required~"
+  "~v belt~",Belt,1,1,
+  "~seal~",Seal,1,1,2
+  """
+
+const spaced_jobs = """
+  "~job~","~date~","~part~","~quantity~"
+  "~a 1~",2026-03-02,"~v belt~",1
+  "~a 1~",2026-03-02,"~seal~",1
+  "~a1~",2026-03-02,"~",
+  """
+
+// `picks` has an item for each ~, which chooses the spaces that go there.
+fn with_spaces(text: Str, picks: [List<u8>]) -> Text {
+  kinds = spaces.char_list()
+  pieces = text.split('~').list()
+  var filled: Text = pieces[0]
+  for at, piece in pieces[1..] {
+    for pick in picks[at] { filled.push_char(kinds[pick % kinds.size]) }
+    filled.add(piece)
+  }
+
+  filled
+}
+
+test "no kind of space around a heading, an id or a code changes what's read" (
+  in_parts: [List<u8>; 14],
+  in_jobs: [List<u8>; 19],
+) {
+  plain = read_jobs(spaced_jobs.replace("~", ""), read_parts(spaced_parts.replace("~", "")))
+  expect plain.jobs().map(job => job.id) == ["a 1", "a1"]
+  parts = read_parts(with_spaces(spaced_parts, in_parts))
+  expect read_jobs(with_spaces(spaced_jobs, in_jobs), parts) == plain
+}
+
+test "no kind of space passes for an id or a code, or makes a new one" {
+  space = each(spaces.char_list())
+  expect jobs_problem("\"{space}\",2026-03-02,,") == "job: can't be blank, on line 2"
+  expect parts_problem("{parts_file}\"{space}\",1,1,") == "part: can't be blank, on line 4"
+  expect parts_problem("{parts_file}\"seal{space}\",1,1,") == "part seal is listed twice, on line 4"
+}
+
 test "the same week of another year is another week, and an idle week isn't one" {
   expect ids_by_week("a,2025-03-03,,\nb,2026-03-02,,\nc,2026-03-16,,") == ["a", "b", "c"]
 }
