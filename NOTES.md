@@ -17,7 +17,7 @@
 - Jobs are replayed in order of date, and one day's jobs in the order of their first rows.
 - A job's id names one job, so the same id with two dates is refused. Its rows for the same part are added up.
 - A job that needed no parts counts as completed for both kits.
-- Part codes and job ids are matched exactly, apart from spaces around them. A part that's listed twice, or that a job needs and the parts file lacks, is refused.
+- Part codes and job ids are matched exactly, apart from spaces of any kind around them, such as a no-break space. A part that's listed twice, or that a job needs and the parts file lacks, is refused.
 - The parts file has to have the column `required`, even if it's all blank, so that a misspelled header can't drop the safety items.
 - A kit may be exactly at a limit. Safety items count toward both limits.
 - The old kit has the safety items, then each part for an average week, and then each for its busiest week, as far as they fit. Parts go in order of total units used, with ties in the order of the parts file, and one that doesn't fit is passed over. The average is rounded up, and weeks with no jobs don't count toward it.

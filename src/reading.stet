@@ -3,6 +3,7 @@ part reading_terms, proofs/reading
 
 import csv
 import time
+import unicode
 import ./kits { Limits }
 import ./records {
   Count, Job, Kilograms, Money, Part, Quantity, Records, Value, Week, Weight, all_jobs,
@@ -23,7 +24,7 @@ TooLarge is Shown {
   }
 }
 
-type Code = Text where not it.is_empty(), "can't be blank"
+type Code = Text where not unicode.trim(it).is_empty(), "can't be blank"
 
 data PartRow { part: Code, name: Text?, weight_kg: Weight, value: Value, required: Count? }
 PartRow is csv.Csv
@@ -38,7 +39,7 @@ JobRow is csv.Csv
 // Checks the header itself, so that a misspelled `required` can't leave the safety items behind.
 fn open(text: Str, columns: [Str]) -> csv.Reader {
   var reader = csv.named_reader(text, ',')
-  reader.rename_columns(name => name.trim().lower_ascii())
+  reader.rename_columns(name => unicode.trim(name).lower_ascii())
   for column in columns {
     if not reader.names.any(name => name == column) {
       fail BadLine { line: 1, problem: "there's no column named {column}" }
@@ -51,8 +52,11 @@ fn open(text: Str, columns: [Str]) -> csv.Reader {
 // This has a name so that a claim can count the rows apart from the header.
 fn next_row(edit reader: csv.Reader) -> Bool { reader.next() }
 
+// `trim_cells` only knows spaces and tabs. Any other kind, such as a no-break space, would turn an
+// id or a code into a second one that looks the same, so those are trimmed again.
 fn decode_part_row(reader: csv.Reader) -> PartRow {
-  reader.decode<PartRow>(csv.RecordOptions { allow_missing: ["name"], trim_cells: true })
+  row = reader.decode<PartRow>(csv.RecordOptions { allow_missing: ["name"], trim_cells: true })
+  PartRow { ..row, part: unicode.trim(row.part) }
 }
 
 pub fn read_parts(text: Str) -> List<Part> {
@@ -102,7 +106,9 @@ pub fn read_jobs(text: Str, take parts: List<Part>) -> Records {
 }
 
 fn decode_job_row(reader: csv.Reader) -> JobRow {
-  reader.decode<JobRow>(csv.RecordOptions { trim_cells: true })
+  row = reader.decode<JobRow>(csv.RecordOptions { trim_cells: true })
+  part = unicode.trim(row.part else "")
+  JobRow { ..row, job: unicode.trim(row.job), part: if part.is_empty() { none } else { part } }
 }
 
 // A job has a row for each of its parts, and those rows needn't be next to each other.
