@@ -26,6 +26,11 @@ test "columns are found by name, in any order or case, and others are ignored" {
   ) == [Part { code: "lock", name: "Lock, red", weight: 1.25, value: 9.50, required: 2 }]
 }
 
+test "two columns that are ignored may have the same heading" {
+  expect parts_problem("part,weight_kg,unit,value,unit,required\nbelt,0.4,kg,12.50,EUR,")
+    == "accepted"
+}
+
 test "a job's rows are gathered, and those for the same part are added up" {
   [week] = weeks_of("a,2026-03-02,seal,2\nb,2026-03-02,,\na,2026-03-02,belt,1\na,2026-03-02,seal,3")
     else panic("there's one week")
