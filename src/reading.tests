@@ -31,6 +31,51 @@ test "two columns that are ignored may have the same heading" {
     == "accepted"
 }
 
+// Drawn text is seldom the same twice, so most headings come from this list.
+const other_headings: List<Text> = ["note", "Note", " note ", "", " ", "bin\nnumber", "0 note", "1"]
+
+type Heading = listed(u8) | drawn(Text)
+data OtherColumn { position: u8, heading: Heading, cell: Text }
+
+fn with_other_columns(text: Str, others: [OtherColumn]) -> Text {
+  var rows = csv.rows(text, ',')
+  for other in others {
+    heading: Text = match other.heading {
+      :listed(pick) => other_headings[pick % other_headings.size]
+      :drawn(words) => "x{words}"  // No column that's read starts with an x.
+    }
+
+    for at, edit row in rows {
+      row.insert(other.position % (row.size + 1), if at == 0 { heading } else { other.cell })
+    }
+  }
+
+  var writer = csv.Writer.for_programs(',')
+  for row in rows { writer.write_row(row) }
+  writer.take_text()
+}
+
+test "other columns never change what's read, whatever they're named and wherever they are" (
+  others: List<OtherColumn>,
+) {
+  parts_text = "part,name,weight_kg,value,required\nbelt,Belt,0.4,12.50,\nseal,Seal,0.015,3,2"
+  jobs_text = "job,date,part,quantity\na,2026-03-02,seal,2\nb,2026-03-09,,"
+  parts = read_parts(with_other_columns(parts_text, others))
+  expect read_jobs(with_other_columns(jobs_text, others), parts)
+    == read_jobs(jobs_text, read_parts(parts_text))
+}
+
+test "a column that's read may not be repeated, since either one could be meant" {
+  heading = each("part", "Name", "weight_kg", " value", "REQUIRED")
+  expect parts_problem("part,name,weight_kg,value,required,{heading}\n")
+    == "two columns have the same name, on line 1"
+}
+
+test "a line break in another column's heading counts toward a bad row's line" {
+  expect parts_problem("part,weight_kg,value,required,\"bin\nnumber\"\n,1,1,,B4")
+    == "part: can't be blank, on line 3"
+}
+
 test "a job's rows are gathered, and those for the same part are added up" {
   [week] = weeks_of("a,2026-03-02,seal,2\nb,2026-03-02,,\na,2026-03-02,belt,1\na,2026-03-02,seal,3")
     else panic("there's one week")
