@@ -26,6 +26,10 @@ TooLarge is Shown {
 
 type Code = Text where not unicode.trim(it).is_empty(), "can't be blank"
 
+// A parts file may also have the column `name`.
+const part_columns: List<Str> = ["part", "weight_kg", "value", "required"]
+const job_columns: List<Str> = ["job", "date", "part", "quantity"]
+
 data PartRow { part: Code, name: Text?, weight_kg: Weight, value: Value, required: Count? }
 PartRow is csv.Csv
 
@@ -36,10 +40,29 @@ type Day = time.Date where it.year >= 1, "can't be in the year 0"
 data JobRow { job: Code, date: Day, part: Text?, quantity: Quantity? }
 JobRow is csv.Csv
 
+fn column_name(heading: Str) -> Text { unicode.trim(heading).lower_ascii() }
+
+// The CSV reader refuses a repeated heading, even of a column that isn't read. So this puts a
+// number before each of those. They keep their text, since a line break in it counts toward line
+// numbers.
+fn number_other_columns(text: Str, columns: [Str]) -> Text {
+  var header = csv.reader(text, ','), changes = List<csv.Change>()
+  _ = header.next()
+  for at, heading in header.row {
+    if not columns.has(column_name(heading)) {
+      changes.push(:set(header.row_number, at, "{at} {heading}"))
+    }
+  }
+
+  csv.with_changes(text, csv.Writer.for_programs(','), changes) catch csv.MissingRow(_) {
+    panic("the header was just read")
+  }
+}
+
 // Checks the header itself, so that a misspelled `required` can't leave the safety items behind.
 fn open(text: Str, columns: [Str]) -> csv.Reader {
   var reader = csv.named_reader(text, ',')
-  reader.rename_columns(name => unicode.trim(name).lower_ascii())
+  reader.rename_columns(column_name)
   for column in columns {
     if not reader.names.any(name => name == column) {
       fail BadLine { line: 1, problem: "there's no column named {column}" }
@@ -67,7 +90,8 @@ pub fn read_parts(text: Str) -> List<Part> {
 
   claim if succeeds { has_unique_codes(result) }
 
-  var reader = open(text, ["part", "weight_kg", "value", "required"])
+  numbered = number_other_columns(text, part_columns + ["name"])
+  var reader = open(numbered, part_columns)
   var parts = List<Part>(), codes = Set<Text>()
   while next_row(edit reader) {
     invariant are_parts_of(parts, part_rows()) and next_row.calls.size == parts.size
@@ -136,7 +160,8 @@ fn gather_jobs(text: Str, parts: [Part]) -> List<Job> {
   }
 
   positions = positions_by_code(parts)
-  var reader = open(text, ["job", "date", "part", "quantity"]), jobs = Map<Text, Job>()
+  numbered = number_other_columns(text, job_columns)
+  var reader = open(numbered, job_columns), jobs = Map<Text, Job>()
   while next_row(edit reader) {
     invariant every id, job in jobs { job.id == id and agrees_with_rows(job, job_rows(), parts) }
     invariant every row in job_rows() { jobs.has(row.job) }
