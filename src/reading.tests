@@ -76,6 +76,12 @@ test "a line break in another column's heading counts toward a bad row's line" {
     == "part: can't be blank, on line 3"
 }
 
+test "a missing column is reported on the header's line" {
+  blank_lines = each(0..3)
+  expect parts_problem("\n".repeat(blank_lines) + "part,weight_kg,value\nbelt,1,1")
+    == "there's no column named required, on line {blank_lines + 1}"
+}
+
 test "a job's rows are gathered, and those for the same part are added up" {
   [week] = weeks_of("a,2026-03-02,seal,2\nb,2026-03-02,,\na,2026-03-02,belt,1\na,2026-03-02,seal,3")
     else panic("there's one week")
