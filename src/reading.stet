@@ -65,7 +65,7 @@ fn open(text: Str, columns: [Str]) -> csv.Reader {
   reader.rename_columns(column_name)
   for column in columns {
     if not reader.names.any(name => name == column) {
-      fail BadLine { line: 1, problem: "there's no column named {column}" }
+      fail BadLine { line: reader.line, problem: "there's no column named {column}" }
     }
   }
 
