@@ -1,6 +1,8 @@
 // These tests run the real main, with the real Python, on a simulated machine.
 import glue
+import sim
 import server/scenarios { CommandResult, run_command, write_file }
+import ./kits { Kit }
 import ./old_module { OldModule }
 
 const example_parts: [u8] = embed "../example/parts.csv"
@@ -120,5 +122,21 @@ test "no list is printed if the old module raises an exception" with scenarios {
   with_example(() => {
     expect spares("--max-weight 12 --max-value 400")
       == refused(4, "the old module failed: KeyError: 3")
+  })
+}
+
+// A call to Python panics if the process ends, or if the answer doesn't fit its type.
+type CrashingModule {}
+
+CrashingModule is OldModule {
+  fn popular_kit(self, _records: Records, _limits: Limits) -> Kit { panic("Python has ended") }
+  fn replay(self, _records: Records, _kit: Kit) -> List<Bool> { panic("Python has ended") }
+}
+
+test "the old module is blamed if it crashes" with scenarios, OldModule = CrashingModule {} {
+  sim.allow_panics(1)
+  with_example(() => {
+    expect spares("--max-weight 12 --max-value 400")
+      == refused(4, "the old module crashed, or gave an answer of the wrong type")
   })
 }
