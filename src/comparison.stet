@@ -1,6 +1,7 @@
 // Sets the new kit beside the old one. Nothing is proved about the Python or the search, so what
 // they return is checked here.
 import glue
+import tasks
 import ./kits { Kit, Limits, Load, Refusal, cents, grams, is_allowed }
 import ./old_module { OldModule }
 import ./records { Count, Records }
@@ -45,8 +46,9 @@ pub fn compare(records: Records, limits: Limits, tries: Count) -> Comparison {
     identical(given, records) and allowed == limits
   }
 
+  claim OldModule.popular_kit.calls.size <= 1
   claim if succeeds {
-    last OldModule.popular_kit returned kit and kit == result.popular.kit
+    any OldModule.popular_kit(_, _) returned kit { kit == result.popular.kit }
   }
 
   // The search's kit is the new one, unless it breaks a rule or completes fewer jobs.
@@ -69,7 +71,8 @@ pub fn compare(records: Records, limits: Limits, tries: Count) -> Comparison {
     every kit: Kit { not is_allowed(records.parts, kit, limits) }
   }
 
-  // Otherwise there's an answer, unless the old module fails or is wrong.
+  // Otherwise there's an answer, unless the old module fails or is wrong. That a StopReport only
+  // comes from its crash isn't claimed, so isolate nothing here but a call to it.
   claim if fails glue.LibraryError { OldModule.popular_kit failed _ or OldModule.replay failed _ }
   claim if fails Failure.old_kit_refused(_) {
     any OldModule.popular_kit(_, _) returned kit { not is_allowed(records.parts, kit, limits) }
@@ -84,7 +87,9 @@ pub fn compare(records: Records, limits: Limits, tries: Count) -> Comparison {
     fail Failure.safety_items_refused(refusal)
   }
 
-  kit = OldModule.popular_kit(records, limits)
+  // A call to Python panics if its process ends, or if its answer has the wrong type. Isolating
+  // each call turns that into a StopReport.
+  kit = tasks.isolated(() => OldModule.popular_kit(records, limits))
   load = kits.inspect(records.parts, kit, limits) catch refusal {
     fail Failure.old_kit_refused(refusal)
   }
@@ -103,7 +108,7 @@ fn choose(records: Records, limits: Limits, popular: Outcome, proposal: Kit) -> 
 }
 
 fn checked_replay(records: Records, kit: Kit) -> List<Bool> {
-  completed = OldModule.replay(records, kit)
+  completed = tasks.isolated(() => OldModule.replay(records, kit))
   if completed != replay(kit, records.weeks) { fail Failure.wrong_replay }
   completed
 }

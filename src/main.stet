@@ -3,6 +3,7 @@ import cli
 import glue
 import io
 import system
+import tasks
 import ./comparison
 import ./kits { Limits }
 import ./reading
@@ -107,6 +108,10 @@ fn run(options: Options) {
       glue.LibraryError(error) => Failure {
         problem: :old_module_failed,
         message: "the old module failed: {error.message}",
+      }
+      tasks.StopReport(_) => Failure {
+        problem: :old_module_failed,
+        message: "the old module crashed, or gave an answer of the wrong type",
       }
     }
   }
