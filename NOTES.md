@@ -5,6 +5,9 @@
 - **Does a job that's short of a part use up the parts that were aboard?** We assume not: the engineer fetches the whole repair from the depot, and the van's stock is untouched. So a bigger kit can lose jobs, by letting an early job take what two later ones needed.
 - **When is the van restocked?** We assume it's filled to the stock list before each Monday's work, and at no other time.
 - **May a job use a safety item?** We assume so. The required number is aboard after each restocking, and isn't held back from repairs.
+- **Should the search try harder for a repair that takes up most of the van?** It can only add one while the van is nearly empty. Take a limit of 100 kg, a 90 kg pump that's needed in each of 52 weeks, and 200 one-off jobs that each need 100 bolts of their own kind, at 50 g each. It completes 20 jobs, even with ten times the tries, where 54 are possible. The spec only asks for no fewer than the old kit's, here 16. The alternative is a move that clears room for a bundle, which would slow the search and change the kits that it gives.
+- **Should a row that's repeated exactly be refused?** We assume that it means more of the same part, and add it up. But then two exports that overlap, joined into one file, double those jobs' needs with no warning.
+- **Should a line break inside a quoted cell be refused?** We accept it, as CSV does, so that names and notes can have several lines. But in a file that's edited by hand, a stray `"` at the start of a name and another at the end of a later one turn the rows between into part of that name. A safety item among them is then left off the list with no warning.
 
 ## Rules that must always hold
 1. The van is never loaded past its weight limit or its value limit.
