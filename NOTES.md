@@ -1,10 +1,6 @@
 # Notes
 
 ## Open questions
-- **Where is the old Python module?** The spec describes it, but no code came with it. legacy/van_stock.py was written from that description. If the real one turns up, put it in that file's place and adapt src/old_module.py to its calls.
-- **Does a job that's short of a part use up the parts that were aboard?** We assume not: the engineer fetches the whole repair from the depot, and the van's stock is untouched. So a bigger kit can lose jobs, by letting an early job take what two later ones needed.
-- **When is the van restocked?** We assume it's filled to the stock list before each Monday's work, and at no other time.
-- **May a job use a safety item?** We assume so. The required number is aboard after each restocking, and isn't held back from repairs.
 - **Should the search try harder for a repair that takes up most of the van?** It can only add one while the van is nearly empty. Take a limit of 100 kg, a 90 kg pump that's needed in each of 52 weeks, and 200 one-off jobs that each need 100 bolts of their own kind, at 50 g each. It completes 20 jobs, even with ten times the tries, where 54 are possible. The spec only asks for no fewer than the old kit's, here 16. The alternative is a move that clears room for a bundle, which would slow the search and change the kits that it gives.
 - **Should a row that's repeated exactly be refused?** We assume that it means more of the same part, and add it up. But then two exports that overlap, joined into one file, double those jobs' needs with no warning.
 - **Should a line break inside a quoted cell be refused?** We accept it, as CSV does, so that names and notes can have several lines. But in a file that's edited by hand, a stray `"` at the start of a name and another at the end of a later one turn the rows between into part of that name. A safety item among them is then left off the list with no warning.
@@ -17,6 +13,10 @@
 5. No lost job is hidden: the jobs listed as won and lost are exactly those on which the two kits differ.
 
 ## Other rules
+- legacy/van_stock.py is the old module. There's no other.
+- A job that's short of a part takes nothing. So a bigger kit can lose jobs, by letting an early job take what two later ones needed.
+- The van is restocked before each Monday's work, and at no other time.
+- Jobs may use safety items. The required number is aboard after each restocking, and isn't held back from repairs.
 - Jobs are replayed in order of date, and one day's jobs in the order of their first rows.
 - A job's id names one job, so the same id with two dates is refused. Its rows for the same part are added up.
 - A job that needed no parts counts as completed for both kits.
