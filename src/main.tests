@@ -87,6 +87,71 @@ test "a no-break space after an id doesn't let half of a repair count as complet
   })
 }
 
+test "two stray quotes can't hide a safety item" with scenarios {
+  rows = each(
+    """
+      part,name,weight_kg,value,required
+      HOSE,"Pressure hose,1.5,38,
+      LOCK,Lockout kit,1.2,45,1
+      PIPE,Pipe 3/4",0.6,28,
+      BELT,Drive belt,0.6,28,
+      """,
+    """
+      part,name,weight_kg,value,required,notes
+      BELT,Drive belt,0.6,28,,"check the length
+      LOCK,Lockout kit,1.2,45,1,
+      PIPE,Pipe,0.6,28,,bore 3/4"
+      """,
+  )
+  with_example(() => {
+    write_file("parts", "{rows}\n")
+    write_file("jobs", "job,date,part,quantity\n1,2026-11-02,BELT,1\n")
+    expect spares("--max-weight 12 --max-value 400") == refused(
+      2,
+      "parts: a cell has a line break, or a quote isn't closed, so look for a stray quote, on line 2",
+    )
+  })
+}
+
+test "a part's name may have a doubled quote, and a job's notes a line break" with scenarios {
+  with_example(() => {
+    write_file(
+      "parts",
+      "part,name,weight_kg,value,required\r\nLOCK,Lockout kit,1.2,45,1\r\n"
+        + "PIPE,\"Pipe 3/4\"\", steel\",0.6,28,\r\n",
+    )
+    write_file(
+      "jobs",
+      """
+        job,date,part,quantity,notes
+        1,2026-11-02,PIPE,1,"Leak at the joint.
+        Tested after the repair."
+        2,2026-11-03,PIPE,1,
+        """,
+    )
+    expect spares("--max-weight 12 --max-value 400") == CommandResult {
+      stdout: """
+        Parts to stock: 2
+        Part  Stock  Was  Required  Name
+        LOCK      1    1         1  Lockout kit
+        PIPE      2    2            Pipe 3/4", steel
+
+        Parts no longer stocked: none
+
+                 Completed on first visit  Weight (kg)   Value
+        Old kit                    2 of 2        2.400  101.00
+        New kit                    2 of 2        2.400  101.00
+        Limit                                   12.000  400.00
+
+        Jobs won: none
+
+        Jobs lost: none
+
+        """,
+    }
+  })
+}
+
 test "the earliest and latest dates, and the largest numbers, get through Python and the search"
     with scenarios {
   with_example(() => {
