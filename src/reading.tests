@@ -1,4 +1,4 @@
-import ./samples { SmallDepot }
+import ./samples { Few, SmallDepot }
 
 const parts_file = "part,weight_kg,value,required\nbelt,0.4,12.50,\nseal,0.015,3,\n"
 
@@ -74,6 +74,67 @@ test "a column that's read may not be repeated, since either one could be meant"
 test "a line break in another column's heading counts toward a bad row's line" {
   expect parts_problem("part,weight_kg,value,required,\"bin\nnumber\"\n,1,1,,B4")
     == "part: can't be blank, on line 3"
+}
+
+// What a person might type in a cell, with quotes that are proper or stray.
+type Typed = plain | quoted | doubled_quote | opening_quote | inch_mark | quote_alone
+
+table as_typed(cell: Typed) -> Str {
+  :plain         => "Hose"
+  :quoted        => `"Hose, red"`
+  :doubled_quote => `"Pipe 3/4"""`
+  :opening_quote => `"Hose`
+  :inch_mark     => `Pipe 3/4"`
+  :quote_alone   => `"`
+}
+
+table LineEnd | text: Str {
+  lf          | "\n"
+  cr_lf       | "\r\n"
+  blank_line  | "\n\n"
+  cr          | "\r"
+}
+
+data TypedLine { name: Typed, note: Typed, required: Few, end: LineEnd }
+type TypedLines = List<TypedLine> where it.size <= 5
+
+test "if a parts file is accepted, each of its lines is a part, with its required number" (
+  heading: Typed,
+  lines: TypedLines,
+) {
+  var text = "part,name,weight_kg,value,required,{as_typed(heading)}\n"
+  for at, line in lines {
+    text.add("p{at},{as_typed(line.name)},1,1,{line.required},{as_typed(line.note)}{line.end.text}")
+  }
+
+  parts = read_parts(text) catch _ {
+    cells = lines.flat_map(line => [line.name, line.note]) + [heading]
+    expect lines.any(line => line.end is :cr)
+      or cells.any(cell => cell is :opening_quote | :inch_mark | :quote_alone)
+    return
+  }
+
+  expect parts.map(part => (part.code, Int(part.required)))
+    == List.filled_by(lines.size, at => ("p{at}", Int(lines[at].required)))
+}
+
+const line_break_problem =
+  "a cell has a line break, or a quote isn't closed, so look for a stray quote"
+
+test "a line break in any cell of the parts file is refused, on the line where its row starts" {
+  var rows = csv.rows("part,name,weight_kg,value,required,note\na,A,1,1,,\nb,B,1,1,2,x", ',')
+  row = each(0..3)
+  edit cell = rows[row][each(0..6)]
+  cell = "\"{cell}{each("\n", "\r\n", "\r")}\""
+  blank_lines = each(0, 2)
+  text = "\n".repeat(blank_lines) + rows.map(cells => cells.join(",")).join(each("\n", "\r\n"))
+  expect parts_problem(text) == "{line_break_problem}, on line {blank_lines + row + 1}"
+}
+
+test "a stray quote is blamed on its own line, whatever it runs into" {
+  rest = each("", "b,B,1,1,\n", "b,B,1,1\",\n", "b,3/4\" pipe,1,1,\n", "b,\"B\",1,1,\n")
+  expect parts_problem("part,name,weight_kg,value,required\na,\"A,1,1,\n{rest}")
+    == "{line_break_problem}, on line 2"
 }
 
 test "a missing column is reported on the header's line" {
