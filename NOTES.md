@@ -3,11 +3,10 @@
 ## Open questions
 - **Should the search try harder for a repair that takes up most of the van?** It can only add one while the van is nearly empty. Take a limit of 100 kg, a 90 kg pump that's needed in each of 52 weeks, and 200 one-off jobs that each need 100 bolts of their own kind, at 50 g each. It completes 20 jobs, even with ten times the tries, where 54 are possible. The spec only asks for no fewer than the old kit's, here 16. The alternative is a move that clears room for a bundle, which would slow the search and change the kits that it gives.
 - **Should a row that's repeated exactly be refused?** We assume that it means more of the same part, and add it up. But then two exports that overlap, joined into one file, double those jobs' needs with no warning.
-- **Should a line break inside a quoted cell be refused?** We accept it, as CSV does, so that names and notes can have several lines. But in a file that's edited by hand, a stray `"` at the start of a name and another at the end of a later one turn the rows between into part of that name. A safety item among them is then left off the list with no warning.
 
 ## Rules that must always hold
 1. The van is never loaded past its weight limit or its value limit.
-2. Every required safety item is on the stock list, in at least the required number.
+2. Every required safety item is on the stock list, in at least the required number. If a parts file is accepted, that goes for every safety item on any of its lines.
 3. A job counts as completed only when every part that it needs is aboard, and a used part stays gone until restocking.
 4. The new kit completes no fewer of the recorded jobs than the old one.
 5. No lost job is hidden: the jobs listed as won and lost are exactly those on which the two kits differ.
@@ -21,6 +20,7 @@
 - A job's id names one job, so the same id with two dates is refused. Its rows for the same part are added up.
 - A job that needed no parts counts as completed for both kits.
 - Part codes and job ids are matched exactly, apart from spaces of any kind around them, such as a no-break space. A part that's listed twice, or that a job needs and the parts file lacks, is refused.
+- In the parts file, a line break is an LF or a CR. Other separators, such as U+2028, don't end a row, so a cell may have them.
 - The parts file has to have the column `required`, even if it's all blank, so that a misspelled header can't drop the safety items.
 - A kit may be exactly at a limit. Safety items count toward both limits.
 - The old kit has the safety items, then each part for an average week, and then each for its busiest week, as far as they fit. Parts go in order of total units used, with ties in the order of the parts file, and one that doesn't fit is passed over. The average is rounded up, and weeks with no jobs don't count toward it.

@@ -82,6 +82,24 @@ fn decode_part_row(reader: csv.Reader) -> PartRow {
   PartRow { ..row, part: unicode.trim(row.part) }
 }
 
+// CSV lets a quoted cell run on over lines, so two stray quotes would hide the rows between them.
+// This reads each line by itself, which finds the first of the two.
+fn check_one_line_a_row(text: Str) {
+  for at, line in text.lines() {
+    has_break = csv.rows(line, ',').any(row => row.any(cell => cell.has('\r'))) catch e {
+      if e.kind is not :unclosed_quote { fail csv.ParseError { ..e, line: at + 1 } }
+      true
+    }
+
+    if has_break {
+      fail BadLine {
+        line: at + 1,
+        problem: "a cell has a line break, or a quote isn't closed, so look for a stray quote",
+      }
+    }
+  }
+}
+
 pub fn read_parts(text: Str) -> List<Part> {
   // No part is left out, so no safety item is.
   claim if succeeds {
@@ -90,6 +108,7 @@ pub fn read_parts(text: Str) -> List<Part> {
 
   claim if succeeds { has_unique_codes(result) }
 
+  check_one_line_a_row(text)
   numbered = number_other_columns(text, part_columns + ["name"])
   var reader = open(numbered, part_columns)
   var parts = List<Part>(), codes = Set<Text>()

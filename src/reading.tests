@@ -15,10 +15,12 @@ fn parts_problem(text: Str) -> Text {
   "accepted"
 }
 
-fn jobs_problem(rows: Str) -> Text {
-  _ = weeks_of(rows) catch e { return "{e}" }
+fn jobs_file_problem(text: Str) -> Text {
+  _ = read_jobs(text, read_parts(parts_file)) catch e { return "{e}" }
   "accepted"
 }
+
+fn jobs_problem(rows: Str) -> Text { jobs_file_problem("job,date,part,quantity\n{rows}") }
 
 test "columns are found by name, in any order or case, and others are ignored" {
   expect read_parts(
@@ -37,7 +39,9 @@ const other_headings: List<Text> = ["note", "Note", " note ", "", " ", "bin\nnum
 type Heading = listed(u8) | drawn(Text)
 data OtherColumn { position: u8, heading: Heading, cell: Text }
 
-fn with_other_columns(text: Str, others: [OtherColumn]) -> Text {
+fn on_one_line(text: Str) -> Text { text.replace("\n", " ").replace("\r", " ") }
+
+fn with_other_columns(text: Str, others: [OtherColumn], write: fn(Str) -> Text) -> Text {
   var rows = csv.rows(text, ',')
   for other in others {
     heading: Text = match other.heading {
@@ -46,7 +50,8 @@ fn with_other_columns(text: Str, others: [OtherColumn]) -> Text {
     }
 
     for at, edit row in rows {
-      row.insert(other.position % (row.size + 1), if at == 0 { heading } else { other.cell })
+      cell = write(if at == 0 { heading } else { other.cell })
+      row.insert(other.position % (row.size + 1), cell)
     }
   }
 
@@ -60,8 +65,8 @@ test "other columns never change what's read, whatever they're named and whereve
 ) {
   parts_text = "part,name,weight_kg,value,required\nbelt,Belt,0.4,12.50,\nseal,Seal,0.015,3,2"
   jobs_text = "job,date,part,quantity\na,2026-03-02,seal,2\nb,2026-03-09,,"
-  parts = read_parts(with_other_columns(parts_text, others))
-  expect read_jobs(with_other_columns(jobs_text, others), parts)
+  parts = read_parts(with_other_columns(parts_text, others, on_one_line))
+  expect read_jobs(with_other_columns(jobs_text, others, cell => cell), parts)
     == read_jobs(jobs_text, read_parts(parts_text))
 }
 
@@ -72,8 +77,8 @@ test "a column that's read may not be repeated, since either one could be meant"
 }
 
 test "a line break in another column's heading counts toward a bad row's line" {
-  expect parts_problem("part,weight_kg,value,required,\"bin\nnumber\"\n,1,1,,B4")
-    == "part: can't be blank, on line 3"
+  text = "job,date,part,quantity,\"bin\nnumber\"\n,2026-03-02,,,B4"
+  expect jobs_file_problem(text) == "job: can't be blank, on line 3"
 }
 
 // What a person might type in a cell, with quotes that are proper or stray.
@@ -187,8 +192,8 @@ const spaced_jobs = """
   """
 
 // `picks` has an item for each ~, which chooses the spaces that go there.
-fn with_spaces(text: Str, picks: [List<u8>]) -> Text {
-  kinds = spaces.char_list()
+fn with_spaces(text: Str, choices: Str, picks: [List<u8>]) -> Text {
+  kinds = choices.char_list()
   pieces = text.split('~').list()
   var filled: Text = pieces[0]
   for at, piece in pieces[1..] {
@@ -205,13 +210,15 @@ test "no kind of space around a heading, an id or a code changes what's read" (
 ) {
   plain = read_jobs(spaced_jobs.replace("~", ""), read_parts(spaced_parts.replace("~", "")))
   expect plain.jobs().map(job => job.id) == ["a 1", "a1"]
-  parts = read_parts(with_spaces(spaced_parts, in_parts))
-  expect read_jobs(with_spaces(spaced_jobs, in_jobs), parts) == plain
+  parts = read_parts(with_spaces(spaced_parts, on_one_line(spaces), in_parts))
+  expect read_jobs(with_spaces(spaced_jobs, spaces, in_jobs), parts) == plain
 }
 
 test "no kind of space passes for an id or a code, or makes a new one" {
   space = each(spaces.char_list())
   expect jobs_problem("\"{space}\",2026-03-02,,") == "job: can't be blank, on line 2"
+  if space is '\n' | '\r' { return }  // The parts file may have no line break in a cell.
+
   expect parts_problem("{parts_file}\"{space}\",1,1,") == "part: can't be blank, on line 4"
   expect parts_problem("{parts_file}\"seal{space}\",1,1,") == "part seal is listed twice, on line 4"
 }
@@ -252,6 +259,7 @@ test parts_problem {
   "part,weight_kg,value,required\na,0.0004,1," => "weight_kg: must be a number with at most 3 decimal places, on line 2"
   "part,weight_kg,value,required\na,1,-1,"   => "value: can't be negative, on line 2"
   "part,weight_kg,value,required\na,1,1,yes" => "required: must be a whole number, on line 2"
+  "part,weight_kg,value,required\na 3\",1,1," => "an unquoted cell contains a quote, on line 2 (put the whole cell in quotes, and double any quote inside it)"
   "part,weight_kg,value,required\na,1,1"     => "a row has a different number of cells than the header, on line 2"
 }
 
