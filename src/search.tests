@@ -1,4 +1,5 @@
-import ./records { Kilograms, Money }
+import ./comparison
+import ./records { Kilograms, Money, Part, Value, Weight }
 import ./replay { replay }
 import ./samples { Few, SmallDepot, depot, room_for }
 
@@ -53,6 +54,59 @@ test "the best repair for its weight is given up when two others fill the van be
   var records = depot("a b c|".repeat(30) + "a|".repeat(20))
   for part, weight in [6, 5, 5] { records.parts[part].weight = Kilograms.units(1000 * weight) }
   expect improve(records, room_for(10), [1, 0, 0, 0, 0, 0], 5000) == [0, 1, 1, 0, 0, 0]
+}
+
+fn new_part(code: Str, weight: Weight, value: Value) -> Part {
+  Part { code, name: "", weight, value, required: 0 }
+}
+
+// A repair that needs one of each of `parts` comes up every week. Each of the `bolts` is needed by
+// one job alone, which takes 100.
+fn weekly_repair(parts: [Part], weeks: Int, bolts: [Part]) -> Records {
+  var records = depot(List<Str>.filled(weeks, "abcdef"[..parts.size]).join("|"))
+  records.parts = parts + bolts
+  for at in 0..bolts.size {
+    edit jobs = records.weeks[at % weeks].jobs
+    jobs.push(Job { ..jobs[0], needs: Map.of_pairs([(parts.size + at, 100)]) })
+  }
+
+  records
+}
+
+// The new kit, with the default tries.
+fn stock_list(records: Records, limits: Limits) -> List<Text> {
+  var list = List<Text>()
+  for at, count in comparison.compare(records, limits, 300_000).chosen.kit {
+    if count > 0 { list.push("{count} x {records.parts[at].code}") }
+  }
+
+  list
+}
+
+fn bolts(kinds: Int) -> List<Part> {
+  List.filled_by(kinds, at => new_part("B{at + 1}", 0.05, Money.units(11 + at)))
+}
+
+test "a common repair that takes most of the weight is carried, with the cheapest bolts" {
+  (weeks, kinds) = each((26, 60), (52, 200))
+  records = weekly_repair([new_part("PUMP", 90, 420)], weeks, bolts(kinds))
+  expect stock_list(records, Limits { weight: 100, value: 10_000 })
+    == ["1 x PUMP", "100 x B1", "100 x B2"]
+}
+
+test "a common repair of two parts is carried, though it takes all the value that's left" {
+  terminals = List.filled_by(60, at => new_part("T{at + 1}", 0.02, 0.5))
+  var records =
+    weekly_repair([new_part("DRIVE", 4, 800), new_part("BOARD", 0.5, 150)], 26, terminals)
+  records.parts.push(Part { ..new_part("LOCK", 1.2, 50), required: 1 })
+  expect stock_list(records, Limits { weight: 200, value: 1000 })
+    == ["1 x DRIVE", "1 x BOARD", "1 x LOCK"]
+}
+
+test "a big repair that isn't worth its room is left out" {
+  records = weekly_repair([new_part("PUMP", 90, 420)], 10, bolts(20))
+  expect stock_list(records, Limits { weight: 100, value: 10_000 })
+    == List.filled_by(20, at => "100 x B{at + 1}")
 }
 
 // The jobs missed, the cents and the grams, so a better kit has a lower rank. This fails if the van
