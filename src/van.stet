@@ -5,8 +5,9 @@
 import ./kits { Kit }
 import ./records { Job, Records }
 
-// One part in one week: how many the jobs ask for, and how many the completed ones use.
-type Use { week: Size, wanted: Int = 0, used: Int = 0 }
+// One part in one week: the jobs that ask for it, how many they ask for, and how many the completed
+// ones use.
+type Use { week: Size, jobs: List<Size> = [], wanted: Int = 0, used: Int = 0 }
 
 type Need { part: Size, use: Size, quantity: Int }
 type Stock { grams: Int, cents: Int, required: Int, count: Int = 0, uses: List<Size> = [] }
@@ -57,6 +58,7 @@ fn Van.add_week(edit self, jobs: [Job]) {
         @stock[part].uses.push(use)
       }
 
+      @uses[use].jobs.push(@visits.size)
       @uses[use].wanted += quantity
       needs.push(Need { part, use, quantity })
     }
@@ -124,20 +126,31 @@ fn Van.set_count(edit self, part: Size, count: Int) {
   @load(part, count)
 }
 
-// Having more of a part matters only in a week that wanted more than there was, and having less
-// matters only in a week that used more than is left.
+// Whether this job is missed, though the van sets out with all that it needs.
+fn Van.is_near_miss(self, job: Size) -> Bool {
+  not @completes(job) and @visits[job].needs.all(need => need.quantity <= @stock[need.part].count)
+}
+
+// Having more of a part matters only in a week that wanted more than there was, for a job that now
+// has the rest too. Having less matters only in a week that used more than is left.
 fn Van.change_count(edit self, part: Size, count: Int) {
   before = @stock[part].count
+  @set_count(part, count)
   for at in @stock[part].uses {
     use = @uses[at]
-    matters = if count > before { use.wanted > before } else { use.used > count }
-    if matters and not @weeks[use.week].is_stale {
+    if @weeks[use.week].is_stale { continue }
+
+    matters = if count > before {
+      use.wanted > before and use.jobs.any(job => @is_near_miss(job))
+    } else {
+      use.used > count
+    }
+
+    if matters {
       @weeks[use.week].is_stale = true
       @stale_weeks.push(use.week)
     }
   }
-
-  @set_count(part, count)
 }
 
 fn Van.settle(edit self) {
