@@ -1,7 +1,6 @@
 # Notes
 
 ## Open questions
-- **Should the search try harder for a repair that takes up most of the van?** It can only add one while the van is nearly empty. Take a limit of 100 kg, a 90 kg pump that's needed in each of 52 weeks, and 200 one-off jobs that each need 100 bolts of their own kind, at 50 g each. It completes 20 jobs, even with ten times the tries, where 54 are possible. The spec only asks for no fewer than the old kit's, here 16. The alternative is a move that clears room for a bundle, which would slow the search and change the kits that it gives.
 - **Should a row that's repeated exactly be refused?** We assume that it means more of the same part, and add it up. But then two exports that overlap, joined into one file, double those jobs' needs with no warning.
 
 ## Rules that must always hold
@@ -25,6 +24,7 @@
 - A kit may be exactly at a limit. Safety items count toward both limits.
 - The old kit has the safety items, then each part for an average week, and then each for its busiest week, as far as they fit. Parts go in order of total units used, with ties in the order of the parts file, and one that doesn't fit is passed over. The average is rounded up, and weeks with no jobs don't count toward it.
 - Of the kits that the search finds with the most completed jobs, it takes the one of least value, and then the lightest. So it may trade jobs one for one to save money.
+- A common repair that takes up much of the van is carried if it's worth its room, without being marked as required. A kit that's built around one replaces the plain search's kit only if it's strictly better, by the rule above.
 - Beyond the safety items, the new kit has no unit that the completed jobs don't use, even if there's room.
 - Input is refused if all the jobs' parts together, with the safety items, come to more than 2^63 - 1 grams, cents, or units of any one part.
 - A line break or other control character in a name, a code or an id is printed as U+FFFD, so that it can't forge or hide a row.

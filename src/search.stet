@@ -3,7 +3,11 @@
 // Weight and value each have a price, in jobs, which rises while the van is over that limit and
 // falls while it's under. So the search can add a good bundle first and make room for it afterward.
 // It remembers the best kit that was within both limits.
+//
+// A price misjudges a bundle that takes up much of the van, and once such a bundle is out there's
+// no room to put it back. So the search is run again with the best of the big repairs required.
 import random
+import ./big_repairs
 import ./kits { Kit, Limits }
 import ./records { Count, Job, Records }
 import ./van { Score, Van }
@@ -18,6 +22,11 @@ const overload_percent = 10
 
 // Over one round, a price can change by a factor of e to this power.
 const price_travel = 100.0
+
+// The share of the tries that's spent again on big repairs, and the share that one's trial takes
+// out of that.
+const big_repair_percent = 60
+const trial_percent = 3
 
 // What one gram or one cent costs, in jobs.
 type Price { limit: Int, per_unit: F64, lowest: F64, highest: F64, step: F64 }
@@ -52,6 +61,60 @@ fn is_better(a: Score, b: Score) -> Bool {
 
 // `start` has to be a kit that the van may carry. The same arguments always give the same kit.
 pub fn improve(records: Records, limits: Limits, start: Kit, tries: Count) -> Kit {
+  plain = Van(records, heat_and_cool(records, limits, start, tries))
+  big = Van(records, with_a_big_repair(records, limits, tries) else return plain.kit())
+  if is_better(big.score, plain.score) { big.kit() } else { plain.kit() }
+}
+
+// Gives each common, big repair a short trial, and the rest of the tries to the one that did best.
+fn with_a_big_repair(records: Records, limits: Limits, tries: Count) -> Kit? {
+  percent = tries / 100
+  if percent == 0 { return none }
+
+  options = big_repairs.options(records, limits)
+  trials = options.map(option => {
+    fill(option, limits, kits.safety_kit(option.parts), trial_percent * percent)
+  })
+
+  best = try trials.find_max_by(kit => Van(records, kit).score.completed)
+  rest = (big_repair_percent - trials.size * trial_percent) * percent
+  fill(options[best], limits, trials[best], rest)
+}
+
+// Annealing seldom ends on the very best of many like bundles, so the last tries go to swaps.
+fn fill(records: Records, limits: Limits, start: Kit, tries: Int) -> Kit {
+  swaps = tries / 8
+  swap_bundles(records, limits, heat_and_cool(records, limits, start, tries - swaps), swaps)
+}
+
+// Adds a missed job's bundle, removes another if the van is then over a limit, and keeps only what
+// makes the kit better. There has to be a job.
+fn swap_bundles(records: Records, limits: Limits, start: Kit, tries: Int) -> Kit {
+  jobs = records.weeks.sum(week => week.jobs.size)
+  var van = Van(records, start), rng = random.new(1)
+  var spare = van.spare_parts()
+  for _ in 0..tries {
+    before = van.score
+    job = rng.below(jobs)
+    if van.completes(job) { continue }
+
+    van.add_bundle(job)
+    if not is_within(van.score, limits, 0) and rng.choice(spare) is some(part) {
+      if van.can_spare(part) { van.remove_bundle(part) }
+    }
+
+    if is_within(van.score, limits, 0) and is_better(van.score, before) {
+      van.keep()
+      spare = van.spare_parts()
+    } else {
+      van.undo()
+    }
+  }
+
+  van.kit()
+}
+
+fn heat_and_cool(records: Records, limits: Limits, start: Kit, tries: Int) -> Kit {
   // No round's work is thrown away: each starts from the last one's kit, and the last gives the
   // answer.
   claim before anneal(_, _, from, _, _, _) {

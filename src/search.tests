@@ -109,6 +109,11 @@ test "a big repair that isn't worth its room is left out" {
     == List.filled_by(20, at => "100 x B{at + 1}")
 }
 
+test "a big repair doesn't displace a kit that's just as good" {
+  start: Kit = each([1, 0, 0, 0, 0, 0], [0, 1, 0, 0, 0, 0])
+  expect improve(depot("a b|a b"), room_for(1), start, 5000) == start
+}
+
 // The jobs missed, the cents and the grams, so a better kit has a lower rank. This fails if the van
 // may not carry the kit.
 fn rank(kit: Kit, records: Records, limits: Limits) -> (Int, Int, Int) {

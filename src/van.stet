@@ -76,6 +76,10 @@ pub fn Van.completes(self, job: Size) -> Bool { @visits[job].is_completed }
 // Whether the van has more of this part than safety requires.
 pub fn Van.can_spare(self, part: Size) -> Bool { @stock[part].count > @stock[part].required }
 
+pub fn Van.spare_parts(self) -> List<Size> {
+  List.filled_by(@stock.size, part => Size(part)).filter(part => @can_spare(part))
+}
+
 // Adds all that a missed job lacks, on top of what the rest of its week uses.
 pub fn Van.add_bundle(edit self, job: Size) {
   require not @completes(job)

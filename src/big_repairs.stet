@@ -1,0 +1,98 @@
+// Finds the common repairs that take up so much of the van that the search has to be told to carry
+// them.
+import ./kits { Limits }
+import ./records { Job, Part, Records, Week }
+
+// A job is big if it takes this share of the room that the safety items leave under either limit.
+const big_share = 0.25
+
+// How many of the commonest big repairs are worth a trial.
+const most_repairs = 4
+
+// Some units of one part, beyond its required number.
+data Extra { part: Size, units: Int }
+
+// What the required parts leave of each limit.
+data Room { grams: Int, cents: Int }
+
+fn Room.new(parts: [Part], limits: Limits) -> Room {
+  Room {
+    grams: limits.weight.units - parts.sum(part => part.required * part.weight.units),
+    cents: limits.value.units - parts.sum(part => part.required * part.value.units),
+  }
+}
+
+// The share of the room that these take, under the tighter limit, or none if they don't fit.
+fn Room.share(self, parts: [Part], extras: [Extra]) -> F64? {
+  grams = extras.sum(extra => extra.units * parts[extra.part].weight.units)
+  cents = extras.sum(extra => extra.units * parts[extra.part].value.units)
+  if grams > @grams or cents > @cents { return none }
+  max(F64(grams) / F64(max(@grams, 1)), F64(cents) / F64(max(@cents, 1)))
+}
+
+// What a job lacks if the van set out with just the required parts, and those in `used` are gone.
+fn lacking(job: Job, parts: [Part], used: Map<Size, Int>) -> List<Extra> {
+  job.needs.filter_map((part, quantity) => {
+    left = parts[part].required - (used.get(part) else 0)
+    if quantity > left { Extra { part, units: quantity - left } } else { none }
+  })
+}
+
+// The big jobs in which the same part takes the most room, with what each of them lacks.
+type Repair { jobs: List<List<Extra>> = [], weeks: Set<Size> = Set() }
+
+// What most of the jobs lack, which leaves out a part or a quantity that's only needed now and
+// then.
+fn Repair.usual_extras(self) -> List<Extra> {
+  by_part = @jobs.flat_map(extras => extras).group_by(extra => extra.part)
+  by_part.filter_map((_, extras) => extras.sorted_by(extra => -extra.units).get(@jobs.size / 2))
+}
+
+fn find_repairs(records: Records, room: Room) -> List<Repair> {
+  parts = records.parts
+  var repairs = Map<Size, Repair>()
+  for number, week in records.weeks {
+    var used = Map<Size, Int>()
+    for job in week.jobs {
+      extras = lacking(job, parts, used)
+      if extras.is_empty() {
+        for part, quantity in job.needs { used.get_or_insert(part, 0) += quantity }
+      } else if room.share(parts, extras) is some(share) and share >= big_share {
+        biggest = extras.max_by(extra => (room.share(parts, [extra]) else 0.0, extra.part))
+          else panic("the job lacks something")
+        edit repair = repairs.get_or_insert(biggest.part, Repair {})
+        repair.jobs.push(extras)
+        repair.weeks.add(number)
+      }
+    }
+  }
+
+  repairs.values()
+}
+
+// The commonest come first. One that's far rarer is left out, since it could win a trial by luck.
+fn common_repairs(records: Records, room: Room) -> List<Repair> {
+  repairs = find_repairs(records, room).sorted_by(repair => -repair.weeks.size)
+  repairs.filter(repair => repair.weeks.size > max(repairs[0].weeks.size / 3, 1))
+}
+
+// Marks the repair's usual parts as required, and leaves out the jobs that can't fit beside them.
+// It's none if no job can.
+fn with_required(repair: Repair, records: Records, limits: Limits) -> Records? {
+  var parts = copy records.parts
+  for extra in repair.usual_extras() { parts[extra.part].required += extra.units }
+  room = Room(parts, limits)
+  weeks = records.weeks.map(week => Week {
+    jobs: week.jobs.filter(job => room.share(parts, lacking(job, parts, Map())) is not none),
+  })
+
+  if weeks.all(week => week.jobs.is_empty()) { return none }
+  Records { parts, weeks }
+}
+
+// Versions of the records in each of which a common, big repair is required. The van may carry each
+// one's required parts, and a kit that has those completes the same jobs there as in `records`.
+pub fn options(records: Records, limits: Limits) -> List<Records> {
+  repairs = common_repairs(records, Room(records.parts, limits))
+  repairs.first_items(most_repairs).filter_map(repair => with_required(repair, records, limits))
+}

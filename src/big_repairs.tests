@@ -1,0 +1,43 @@
+import ./replay { replay }
+import ./samples { SmallDepot, depot, room_for }
+
+// For each option, a letter for each unit that's required.
+fn required_in(jobs: Str, room: u8) -> List<Text> {
+  options(depot(jobs), room_for(room))
+    .map(option => option.parts.map(part => part.code.repeat(part.required)).join(""))
+}
+
+test "a repair is big from a quarter of the room, up to all of it" {
+  expect required_in("aa|aa", 9) == []
+  expect required_in("aa|aa", each(u8(8), 2)) == ["aa"]
+  expect required_in("aa|aa", 1) == []
+}
+
+test "only what a repair usually needs is required" {
+  expect required_in("aaab|aaabc|aaaaab|aaad|aaab", 6) == ["aaab"]
+}
+
+test "the commonest repair comes first, and a rare one isn't tried" {
+  expect required_in("a b c|a b c|a c|c|c|c", 1) == ["c", "a"]
+  expect required_in("a a", 1) == []
+}
+
+test "a repair isn't tried if its usual parts don't fit together" {
+  expect required_in("aabc|aabd|aacd", 4) == []
+}
+
+test "each option keeps the safety items, fits the van, and loses no job that could be completed" (
+  small: SmallDepot,
+  units: [u8; 4],
+) {
+  records = small.records()
+  for option in options(records, small.limits()) {
+    required = kits.safety_kit(option.parts)
+    expect kits.inspect(records.parts, required, small.limits()) succeeds
+
+    kit: kits.Kit = List.filled_by(4, part => required[part] + units[part] % 3)
+    _ = kits.inspect(records.parts, kit, small.limits()) catch _ { continue }
+    expect replay(kit, option.weeks).count(is_done => is_done)
+      == replay(kit, records.weeks).count(is_done => is_done)
+  }
+}
