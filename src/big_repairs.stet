@@ -90,9 +90,15 @@ fn with_required(repair: Repair, records: Records, limits: Limits) -> Records? {
   Records { parts, weeks }
 }
 
-// Versions of the records in each of which a common, big repair is required. The van may carry each
-// one's required parts, and a kit that has those completes the same jobs there as in `records`.
+// Versions of the records in each of which a common, big repair is required. The last has two, if
+// another fits beside the commonest, and that may be the same repair twice a week. The van may
+// carry each one's required parts, and a kit that has those completes as many jobs there as in
+// `records`.
 pub fn options(records: Records, limits: Limits) -> List<Records> {
-  repairs = common_repairs(records, Room(records.parts, limits))
-  repairs.first_items(most_repairs).filter_map(repair => with_required(repair, records, limits))
+  room = Room(records.parts, limits)
+  repairs = common_repairs(records, room).first_items(most_repairs)
+  singles = repairs.filter_map(repair => with_required(repair, records, limits))
+  first = singles.first() else return []
+  second = common_repairs(first, room).first() else return singles
+  singles + [with_required(second, first, limits) else return singles]
 }

@@ -22,6 +22,12 @@ test "the commonest repair comes first, and a rare one isn't tried" {
   expect required_in("a a", 1) == []
 }
 
+test "the commonest repair is also tried with a second, or twice, where both fit" {
+  expect required_in("aa bb|aa bb|bb", 4) == ["bb", "aa", "aabb"]
+  expect required_in("aa bb|aa bb|bb", 3) == ["bb", "aa"]
+  expect required_in("aa aa|aa aa", 4) == ["aa", "aaaa"]
+}
+
 test "a repair isn't tried if its usual parts don't fit together" {
   expect required_in("aabc|aabd|aacd", 4) == []
 }
