@@ -72,19 +72,19 @@ fn with_a_big_repair(records: Records, limits: Limits, tries: Count) -> Kit? {
   if percent == 0 { return none }
 
   options = big_repairs.options(records, limits)
-  trials = options.map(option => {
-    fill(option, limits, kits.safety_kit(option.parts), trial_percent * percent)
+  best = try options.max_by(option => {
+    Van(records, fill(option, limits, trial_percent * percent)).score.completed
   })
 
-  best = try trials.find_max_by(kit => Van(records, kit).score.completed)
-  rest = (big_repair_percent - trials.size * trial_percent) * percent
-  fill(options[best], limits, trials[best], rest)
+  fill(best, limits, (big_repair_percent - options.size * trial_percent) * percent)
 }
 
-// Annealing seldom ends on the very best of many like bundles, so the last tries go to swaps.
-fn fill(records: Records, limits: Limits, start: Kit, tries: Int) -> Kit {
+// Fills the room that the required parts leave. Annealing seldom ends on the very best of many like
+// bundles, so the last tries go to swaps.
+fn fill(records: Records, limits: Limits, tries: Int) -> Kit {
   swaps = tries / 8
-  swap_bundles(records, limits, heat_and_cool(records, limits, start, tries - swaps), swaps)
+  annealed = heat_and_cool(records, limits, kits.safety_kit(records.parts), tries - swaps)
+  swap_bundles(records, limits, annealed, swaps)
 }
 
 // Adds a missed job's bundle, removes another if the van is then over a limit, and keeps only what
