@@ -48,6 +48,7 @@ fn Repair.usual_extras(self) -> List<Extra> {
   by_part.filter_map((_, extras) => extras.sorted_by(extra => -extra.units).get(@jobs.size / 2))
 }
 
+// Those that come up in the most weeks are first.
 fn find_repairs(records: Records, room: Room) -> List<Repair> {
   parts = records.parts
   var repairs = Map<Size, Repair>()
@@ -67,13 +68,7 @@ fn find_repairs(records: Records, room: Room) -> List<Repair> {
     }
   }
 
-  repairs.values()
-}
-
-// The commonest come first. One that's far rarer is left out, since it could win a trial by luck.
-fn common_repairs(records: Records, room: Room) -> List<Repair> {
-  repairs = find_repairs(records, room).sorted_by(repair => -repair.weeks.size)
-  repairs.filter(repair => repair.weeks.size > max(repairs[0].weeks.size / 3, 1))
+  repairs.values().sorted_by(repair => -repair.weeks.size)
 }
 
 // Marks the repair's usual parts as required, and leaves out the jobs that can't fit beside them.
@@ -96,9 +91,15 @@ fn with_required(repair: Repair, records: Records, limits: Limits) -> Records? {
 // `records`.
 pub fn options(records: Records, limits: Limits) -> List<Records> {
   room = Room(records.parts, limits)
-  repairs = common_repairs(records, room).first_items(most_repairs)
-  singles = repairs.filter_map(repair => with_required(repair, records, limits))
+  repairs = find_repairs(records, room)
+  commonest = repairs.first() else return []
+
+  // A repair that's far rarer than that is left out, since it could win a trial by luck.
+  rare = max(commonest.weeks.size / 3, 1)
+  common = repairs.first_items(most_repairs).filter(repair => repair.weeks.size > rare)
+  singles = common.filter_map(repair => with_required(repair, records, limits))
   first = singles.first() else return []
-  second = common_repairs(first, room).first() else return singles
+  second =
+    find_repairs(first, room).first_where(repair => repair.weeks.size > rare) else return singles
   singles + [with_required(second, first, limits) else return singles]
 }

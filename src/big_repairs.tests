@@ -20,6 +20,7 @@ test "only what a repair usually needs is required" {
 test "the commonest repair comes first, and a rare one isn't tried" {
   expect required_in("a b c|a b c|a c|c|c|c", 1) == ["c", "a"]
   expect required_in("a a", 1) == []
+  expect required_in("a b|a b|a|a|a|a", 2) == ["a"]
 }
 
 test "the commonest repair is also tried with a second, or twice, where both fit" {
