@@ -61,22 +61,26 @@ fn is_better(a: Score, b: Score) -> Bool {
 
 // `start` has to be a kit that the van may carry. The same arguments always give the same kit.
 pub fn improve(records: Records, limits: Limits, start: Kit, tries: Count) -> Kit {
-  plain = Van(records, heat_and_cool(records, limits, start, tries))
-  big = Van(records, with_a_big_repair(records, limits, tries) else return plain.kit())
-  if is_better(big.score, plain.score) { big.kit() } else { plain.kit() }
+  var best = Van(records, heat_and_cool(records, limits, start, tries))
+  for kit in with_big_repairs(records, limits, tries) {
+    van = Van(records, kit)
+    if is_better(van.score, best.score) { best = van }
+  }
+
+  best.kit()
 }
 
 // Gives each common, big repair a short trial, and the rest of the tries to the one that did best.
-fn with_a_big_repair(records: Records, limits: Limits, tries: Count) -> Kit? {
+// Returns the kit from each of those searches.
+fn with_big_repairs(records: Records, limits: Limits, tries: Count) -> List<Kit> {
   percent = tries / 100
-  if percent == 0 { return none }
+  if percent == 0 { return [] }
 
   options = big_repairs.options(records, limits)
-  best = try options.max_by(option => {
-    Van(records, fill(option, limits, trial_percent * percent)).score.completed
-  })
-
-  fill(best, limits, (big_repair_percent - options.size * trial_percent) * percent)
+  trials = options.map(option => fill(option, limits, trial_percent * percent))
+  best = trials.find_max_by(kit => Van(records, kit).score.completed) else return []
+  rest = (big_repair_percent - trials.size * trial_percent) * percent
+  trials + [fill(options[best], limits, rest)]
 }
 
 // Fills the room that the required parts leave. Annealing seldom ends on the very best of many like
