@@ -1,7 +1,7 @@
 # Notes
 
 ## Open questions
-- **Should a row that's repeated exactly be refused?** We assume that it means more of the same part, and add it up. But then two exports that overlap, joined into one file, double those jobs' needs with no warning.
+None.
 
 ## Rules that must always hold
 1. The van is never loaded past its weight limit or its value limit.
@@ -17,6 +17,7 @@
 - Jobs may use safety items. The required number is aboard after each restocking, and isn't held back from repairs.
 - Jobs are replayed in order of date, and one day's jobs in the order of their first rows.
 - A job's id names one job, so the same id with two dates is refused. Its rows for the same part are added up.
+- The warning of repeated rows comes after the report, and only if all of that was written. Rows are compared as read, so spaces or a leading zero don't hide a repeat. A row that's there three times is two repeats.
 - A job that needed no parts counts as completed for both kits.
 - Part codes and job ids are matched exactly, apart from spaces of any kind around them, such as a no-break space. A part that's listed twice, or that a job needs and the parts file lacks, is refused.
 - In the parts file, a line break is an LF or a CR. Other separators, such as U+2028, don't end a row, so a cell may have them.

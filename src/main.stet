@@ -7,7 +7,7 @@ import tasks
 import ./comparison
 import ./kits { Limits }
 import ./reading
-import ./records { Count, Records, Value, Weight }
+import ./records { Count, Value, Weight }
 import ./report { report }
 
 // Chooses a van's spare parts by the whole repairs that they make possible.
@@ -42,12 +42,12 @@ fn read_text(file: cli.File) -> Text {
   }
 }
 
-fn read_records(options: Options) -> Records {
+fn read_input(options: Options) -> reading.Input {
   claim if succeeds {
     last reading.read_parts returned parts
-      and result.parts == parts
-      and last reading.read_jobs returned records
-      and identical(result, records)
+      and result.records.parts == parts
+      and last reading.read_jobs returned input
+      and identical(result, input)
   }
 
   parts_text = read_text(options.parts)
@@ -81,8 +81,8 @@ fn explain(failure: comparison.Failure) -> Failure {
 fn run(options: Options) {
   // The kits are compared on the records that were read, and within the limits that were given.
   claim before comparison.compare(records, limits, _) {
-    last read_records returned found
-      and identical(records, found)
+    last read_input returned found
+      and identical(records, found.records)
       and limits.weight == options.max_weight
       and limits.value == options.max_value
   }
@@ -100,7 +100,10 @@ fn run(options: Options) {
   claim io.write_stdout.calls.size <= 1
   claim if succeeds { io.write_stdout returned _ }
 
-  records = read_records(options)
+  // A run that prints no report has no warning either.
+  claim before Log.line(_) { io.write_stdout returned _ }
+
+  reading.Input { records, repeats } = read_input(options)
   limits = Limits { weight: options.max_weight, value: options.max_value }
   both = comparison.compare(records, limits, options.tries) catch e {
     fail match e {
@@ -118,6 +121,10 @@ fn run(options: Options) {
 
   io.write_stdout(report(records, limits, both)) catch e {
     fail Failure { problem: :output_lost, message: "the output is incomplete: {e}" }
+  }
+
+  if repeats is some(found) {
+    Log.line(system.unquoted_line("spares: {options.jobs}: {found}"))
   }
 }
 

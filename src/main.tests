@@ -4,6 +4,7 @@ import sim
 import server/scenarios { CommandResult, run_command, write_file }
 import ./kits { Kit }
 import ./old_module { OldModule }
+import ./records { Records }
 
 const example_parts: [u8] = embed "../example/parts.csv"
 const example_jobs: [u8] = embed "../example/jobs.csv"
@@ -149,6 +150,56 @@ test "a part's name may have a doubled quote, and a job's notes a line break" wi
 
         """,
     }
+  })
+}
+
+const repeated_jobs = """
+  job,date,part,quantity
+  7,2026-11-02,BELT,1
+  7,2026-11-02,FUSE,3
+  8,2026-11-03,,
+  7,2026-11-02,FUSE,1
+  7,2026-11-02,BELT,1
+  7,2026-11-02,FUSE,3
+  8,2026-11-03,,
+  """
+
+test "repeated rows are added up, with a warning" with scenarios {
+  with_example(() => {
+    write_file(
+      "parts",
+      "part,name,weight_kg,value,required\nBELT,Drive belt,0.6,28,\nFUSE,Fuse,0.02,2.50,\n",
+    )
+    write_file("jobs", repeated_jobs)
+    expect spares("--max-weight 12 --max-value 400") == CommandResult {
+      stdout: """
+        Parts to stock: 2
+        Part  Stock  Was  Required  Name
+        BELT      2    2            Drive belt
+        FUSE      7    7            Fuse
+
+        Parts no longer stocked: none
+
+                 Completed on first visit  Weight (kg)   Value
+        Old kit                    2 of 2        1.340   73.50
+        New kit                    2 of 2        1.340   73.50
+        Limit                                   12.000  400.00
+
+        Jobs won: none
+
+        Jobs lost: none
+
+        """,
+      stderr: "spares: jobs: repeated rows were added up: 2, the first on line 6\n",
+    }
+  })
+}
+
+test "a run that prints no report doesn't warn of repeated rows" with scenarios {
+  with_example(() => {
+    write_file("jobs", repeated_jobs)
+    expect spares("--max-weight 1 --max-value 400")
+      == refused(1, "a kit of just the safety items is over the weight limit")
   })
 }
 

@@ -24,6 +24,17 @@ TooLarge is Shown {
   }
 }
 
+// The rows that name a part, and have the same job, part and quantity as an earlier row.
+pub data Repeats { count: Int, first_line: Int }
+
+Repeats is Shown {
+  fn text(self) -> Text {
+    "repeated rows were added up: {@count}, the first on line {@first_line}"
+  }
+}
+
+pub data Input { records: Records, repeats: Repeats? }
+
 type Code = Text where not unicode.trim(it).is_empty(), "can't be blank"
 
 // A parts file may also have the column `name`.
@@ -134,18 +145,21 @@ pub fn read_parts(text: Str) -> List<Part> {
   parts
 }
 
-pub fn read_jobs(text: Str, take parts: List<Part>) -> Records {
+pub fn read_jobs(text: Str, take parts: List<Part>) -> Input {
   proved require has_unique_codes(parts)
-  claim if succeeds { result.parts == old parts }
+  claim if succeeds { result.records.parts == old parts }
   claim if succeeds {
-    any gather_jobs(from, known) returned jobs {
-      from == text and known == result.parts and is_schedule_of(result.weeks, jobs)
+    any gather_jobs(from, known) returned (jobs, repeats) {
+      from == text
+        and known == result.records.parts
+        and is_schedule_of(result.records.weeks, jobs)
+        and result.repeats == repeats
     }
   }
 
-  jobs = gather_jobs(text, parts)
+  (jobs, repeats) = gather_jobs(text, parts)
   check_totals(parts, jobs)
-  Records { parts, weeks: into_weeks(jobs) }
+  Input { records: Records { parts, weeks: into_weeks(jobs) }, repeats }
 }
 
 fn decode_job_row(reader: csv.Reader) -> JobRow {
@@ -155,32 +169,33 @@ fn decode_job_row(reader: csv.Reader) -> JobRow {
 }
 
 // A job has a row for each of its parts, and those rows needn't be next to each other.
-fn gather_jobs(text: Str, parts: [Part]) -> List<Job> {
+fn gather_jobs(text: Str, parts: [Part]) -> (List<Job>, Repeats?) {
   proved require has_unique_codes(parts)
 
   // No row is skipped, and no job is made up.
   claim if succeeds { has_reached_end(job_rows().size) }
   claim if succeeds {
     every row in job_rows() {
-      any job in result { job.id == row.job }
+      any job in result.0 { job.id == row.job }
     }
   }
 
   claim if succeeds {
-    every job in result { agrees_with_rows(job, job_rows(), parts) }
+    every job in result.0 { agrees_with_rows(job, job_rows(), parts) }
   }
 
   // Each job comes once, in the order of its first row.
-  claim if succeeds { result.map(job => job.id) == ids_in(job_rows()) }
+  claim if succeeds { result.0.map(job => job.id) == ids_in(job_rows()) }
   claim if succeeds {
-    every j, later in result {
-      every i in 0..j { result[i].id != later.id }
+    every j, later in result.0 {
+      every i in 0..j { result.0[i].id != later.id }
     }
   }
 
   positions = positions_by_code(parts)
   numbered = number_other_columns(text, job_columns)
   var reader = open(numbered, job_columns), jobs = Map<Text, Job>()
+  var bookings = Bookings {}
   while next_row(edit reader) {
     invariant every id, job in jobs { job.id == id and agrees_with_rows(job, job_rows(), parts) }
     invariant every row in job_rows() { jobs.has(row.job) }
@@ -195,9 +210,21 @@ fn gather_jobs(text: Str, parts: [Part]) -> List<Job> {
     spec before = job
     add_row(edit job, row, positions, reader.line)
     proof one_more_row(job, before, earlier, row, parts, positions)
+    bookings.add(row, reader.line)
   }
 
-  jobs.values()
+  (jobs.values(), bookings.repeats)
+}
+
+// The job, part and quantity of each row so far.
+type Bookings { seen: Set<(Text, Text, Int)> = Set(), repeats: Repeats? = none }
+
+fn Bookings.add(edit self, row: JobRow, line: Int) {
+  (some(part), some(quantity)) = (row.part, row.quantity) else return
+  if @seen.add((row.job, part, quantity)) { return }
+
+  earlier = @repeats else Repeats { count: 0, first_line: line }
+  @repeats = Repeats { ..earlier, count: earlier.count + 1 }
 }
 
 fn positions_by_code(parts: [Part]) -> Map<Text, Size> {

@@ -3,7 +3,7 @@ import ./samples { Few, SmallDepot }
 const parts_file = "part,weight_kg,value,required\nbelt,0.4,12.50,\nseal,0.015,3,\n"
 
 fn weeks_of(rows: Str) -> List<Week> {
-  read_jobs("job,date,part,quantity\n{rows}", read_parts(parts_file)).weeks
+  read_jobs("job,date,part,quantity\n{rows}", read_parts(parts_file)).records.weeks
 }
 
 fn ids_by_week(rows: Str) -> List<Text> {
@@ -154,6 +154,47 @@ test "a job's rows are gathered, and those for the same part are added up" {
   expect week.jobs.map(job => job.needs) == [Map.of_pairs([(1, 5), (0, 1)]), Map()]
 }
 
+// `is_spelled_oddly` adds spaces and a leading zero, which don't change what's read.
+data Booking {
+  is_a: Bool,
+  part: Few,
+  is_two: Bool,
+  is_spelled_oddly: Bool,
+  note_breaks: Few,
+  blank_lines: Few,
+}
+
+test "the rows that repeat an earlier job, part and quantity are counted, and the first is found" (
+  heading_breaks: Few,
+  has_cr: Bool,
+  rows: List<Booking>,
+) {
+  end = if has_cr { "\r\n" } else { "\n" }
+  var text = "job,date,part,quantity,\"note{end.repeat(heading_breaks)}\"{end}", lines = List<Int>()
+  for at, row in rows {
+    text.add(end.repeat(row.blank_lines))
+    is_repeat = row.part != 0 and rows[..at].any(earlier => {
+      (earlier.is_a, earlier.part, earlier.is_two) == (row.is_a, row.part, row.is_two)
+    })
+
+    if is_repeat { lines.push(text.count("\n") + 1) }
+
+    (space, zero) = if row.is_spelled_oddly { ("\u{a0} ", " 0") } else { ("", "") }
+    job = if row.is_a { "a" } else { "b" }
+    need = if row.part == 0 {
+      ","
+    } else {
+      "p{row.part}{space},{zero}{if row.is_two { 2 } else { 1 }}"
+    }
+
+    text.add("{job}{space},2026-03-02,{need},\"{at}{end.repeat(row.note_breaks)}\"{end}")
+  }
+
+  parts = read_parts("part,weight_kg,value,required\np1,1,1,\np2,1,1,\np3,1,1,")
+  expect read_jobs(text, parts).repeats
+    == lines.first().map(first_line => Repeats { count: lines.size, first_line })
+}
+
 test "a week runs from Monday to Sunday, even over New Year" {
   expect ids_by_week("a,2026-12-27,,\nb,2026-12-28,,\nc,2027-01-03,,\nd,2027-01-04,,")
     == ["a", "b c", "d"]
@@ -209,7 +250,7 @@ test "no kind of space around a heading, an id or a code changes what's read" (
   in_jobs: [List<u8>; 19],
 ) {
   plain = read_jobs(spaced_jobs.replace("~", ""), read_parts(spaced_parts.replace("~", "")))
-  expect plain.jobs().map(job => job.id) == ["a 1", "a1"]
+  expect plain.records.jobs().map(job => job.id) == ["a 1", "a1"]
   parts = read_parts(with_spaces(spaced_parts, on_one_line(spaces), in_parts))
   expect read_jobs(with_spaces(spaced_jobs, spaces, in_jobs), parts) == plain
 }
@@ -247,7 +288,7 @@ test "a depot that's written out, latest week first, reads back" (small: SmallDe
     }
   }
 
-  expect read_jobs("job,date,part,quantity\n{rows}", read_parts(parts_text)) == records
+  expect read_jobs("job,date,part,quantity\n{rows}", read_parts(parts_text)).records == records
 }
 
 test parts_problem {

@@ -17,3 +17,14 @@ diff "$example/report.txt" report.txt
 expect_exit 1 --max-weight 1 --max-value 400
 expect_exit 2 --max-weight heavy --max-value 400
 expect_exit 3 --max-weight 12 --max-value 400 > /dev/full
+
+# A warning comes only with the report, and it doesn't matter if it can't be written.
+{ cat "$example/jobs.csv"; tail -n 1 "$example/jobs.csv"; } > jobs.csv
+with_a_repeat() { "$PROGRAM" "$example/parts.csv" jobs.csv --max-weight 12 --max-value 400; }
+
+with_a_repeat > report.txt 2> warning.txt
+test "$(cat warning.txt)" = "spares: jobs.csv: repeated rows were added up: 1, the first on line 25"
+with_a_repeat > again.txt 2> /dev/full
+diff report.txt again.txt
+with_a_repeat > /dev/full 2> error.txt || test $? = 3
+test "$(cut -d : -f 2 error.txt)" = " the output is incomplete"
