@@ -213,7 +213,9 @@ fn gather_jobs(text: Str, parts: [Part]) -> (List<Job>, Repeats?) {
     bookings.add(row, reader.line)
   }
 
-  (jobs.values(), bookings.repeats)
+  gathered = jobs.values()
+  prove every at, job in gathered { job.id == jobs.entry_list()[at].key }
+  (gathered, bookings.repeats)
 }
 
 // The job, part and quantity of each row so far.
