@@ -273,9 +273,10 @@ fn into_weeks(take jobs: List<Job>) -> List<Week> {
   jobs.sort_by(job => job.date)
   weeks = jobs.chunks_by(job => job.date.monday()).map(week => Week { jobs: week })
 
-  // Joining the weeks gives back the sorted jobs.
   proof runs_join_up(jobs)
   proof flat_map_same(weeks, week => week.jobs, runs(jobs), run => run)
+
+  // Joining the weeks gives back the sorted jobs.
   prove identical(all_jobs(weeks), jobs)
 
   proof runs_are_weeks(jobs)

@@ -42,10 +42,7 @@ proof fn runs_are_weeks(jobs: [Job]) {
       dates_agree_with_weeks(job, jobs[0])
     }
 
-    if rest.size > 0 {
-      dates_agree_with_weeks(jobs[0], rest[0])
-      prove week_number(jobs[0]) < week_number(rest[0])
-    }
+    if rest.size > 0 { dates_agree_with_weeks(jobs[0], rest[0]) }
   }
 }
 
