@@ -25,7 +25,7 @@ None.
 - A kit may be exactly at a limit. Safety items count toward both limits.
 - The old kit has the safety items, then each part for an average week, and then each for its busiest week, as far as they fit. Parts go in order of total units used, with ties in the order of the parts file, and one that doesn't fit is passed over. The average is rounded up, and weeks with no jobs don't count toward it.
 - Of the kits that the search finds with the most completed jobs, it takes the one of least value, and then the lightest. So it may trade jobs one for one to save money.
-- A common repair that takes up much of the van is carried if it's worth its room, without being marked as required. A kit that's built around one replaces the plain search's kit only if it's strictly better, by the rule above.
+- A kit that's built around a big repair replaces the first search's kit only if it's strictly better, by the rule above. A repair is tried in that way if it takes a quarter or more of the room that the safety items leave, is among the four commonest that do, and comes up in at least two weeks, and in over a third as many as the commonest. With fewer than 100 tries, none is.
 - Beyond the safety items, the new kit has no unit that the completed jobs don't use, even if there's room.
 - Input is refused if all the jobs' parts together, with the safety items, come to more than 2^63 - 1 grams, cents, or units of any one part.
 - A line break or other control character in a name, a code or an id is printed as U+FFFD, so that it can't forge or hide a row.
