@@ -1,10 +1,10 @@
-// Reads the parts file and the jobs file, which are both CSV.
+// Reads the parts file, the jobs file and the van file, which are all CSV.
 part reading_terms, proofs/reading
 
 import csv
 import time
 import unicode
-import ./kits { Limits }
+import ./kits { Kit, Limits }
 import ./records {
   Count, Job, Kilograms, Money, Part, Quantity, Records, Value, Week, Weight, all_jobs,
   are_calendar_weeks, week_number,
@@ -24,6 +24,12 @@ TooLarge is Shown {
   }
 }
 
+pub data VanTooLarge {}
+
+VanTooLarge is Shown {
+  fn text(self) -> Text { "the van's parts are too heavy or valuable to add up" }
+}
+
 // The rows that name a part, and have the same job, part and quantity as an earlier row.
 pub data Repeats { count: Int, first_line: Int }
 
@@ -40,6 +46,7 @@ type Code = Text where not unicode.trim(it).is_empty(), "can't be blank"
 // A parts file may also have the column `name`.
 const part_columns: List<Str> = ["part", "weight_kg", "value", "required"]
 const job_columns: List<Str> = ["job", "date", "part", "quantity"]
+const van_columns: List<Str> = ["part", "quantity"]
 
 data PartRow { part: Code, name: Text?, weight_kg: Weight, value: Value, required: Count? }
 PartRow is csv.Csv
@@ -50,6 +57,9 @@ type Day = time.Date where it.year >= 1, "can't be in the year 0"
 // A job that needed no parts has one row, with a blank part and a blank quantity.
 data JobRow { job: Code, date: Day, part: Text?, quantity: Quantity? }
 JobRow is csv.Csv
+
+data VanRow { part: Code, quantity: Count }
+VanRow is csv.Csv
 
 fn column_name(heading: Str) -> Text { unicode.trim(heading).lower_ascii() }
 
@@ -158,7 +168,7 @@ pub fn read_jobs(text: Str, take parts: List<Part>) -> Input {
   }
 
   (jobs, repeats) = gather_jobs(text, parts)
-  check_totals(parts, jobs)
+  check_totals(parts, jobs, kits.safety_kit(parts))
   Input { records: Records { parts, weeks: into_weeks(jobs) }, repeats }
 }
 
@@ -237,15 +247,17 @@ fn positions_by_code(parts: [Part]) -> Map<Text, Size> {
   positions
 }
 
-// The search never loads more than the safety items and every job's parts together. If those can be
-// added up, none of its sums can overflow.
-fn check_totals(parts: [Part], jobs: [Job]) {
+// The search never loads more of a part than the safety items and all the jobs need together, or
+// than it starts with. If those can be added up, none of its sums can overflow.
+fn check_totals(parts: [Part], jobs: [Job], start: Kit) {
   var everything = kits.safety_kit(parts)
   for job in jobs {
     for part, quantity in job.needs {
       everything[part] = quantity.checked_add(everything[part]) else fail TooLarge {}
     }
   }
+
+  for at, edit count in everything { count = max(count, start[at]) }
 
   largest = Limits { weight: Kilograms.units(Int.max_value()), value: Money.units(Int.max_value()) }
   _ = kits.inspect(parts, everything, largest) catch _ { fail TooLarge {} }
@@ -281,4 +293,43 @@ fn into_weeks(take jobs: List<Job>) -> List<Week> {
 
   proof runs_are_weeks(jobs)
   weeks
+}
+
+fn decode_van_row(reader: csv.Reader) -> VanRow {
+  row = reader.decode<VanRow>(csv.RecordOptions { trim_cells: true })
+  VanRow { ..row, part: unicode.trim(row.part) }
+}
+
+// Returns what the van holds after restocking.
+pub fn read_van(text: Str, records: Records) -> Kit {
+  proved require has_unique_codes(records.parts)
+
+  // No row is left out, and a part that no row lists isn't aboard.
+  claim if succeeds {
+    has_reached_end(van_rows().size) and is_stock_of(result, van_rows(), records.parts)
+  }
+
+  check_one_line_a_row(text)
+  positions = positions_by_code(records.parts)
+  numbered = number_other_columns(text, van_columns)
+  var reader = open(numbered, van_columns), codes = Set<Text>()
+  var stock: Kit = List.filled(records.parts.size, 0)
+  while next_row(edit reader) {
+    invariant is_stock_of(stock, van_rows(), records.parts)
+    invariant next_row.calls.size == van_rows().size
+    invariant every row in van_rows() { codes.has(row.part) }
+
+    row = decode_van_row(reader)
+    part = positions.get(row.part)
+      else fail BadLine { line: reader.line, problem: "part {row.part} isn't in the parts file" }
+    if codes.has(row.part) {
+      fail BadLine { line: reader.line, problem: "part {row.part} is listed twice" }
+    }
+
+    codes.add(row.part)
+    stock[part] = row.quantity
+  }
+
+  check_totals(records.parts, records.jobs(), stock) catch _ { fail VanTooLarge {} }
+  stock
 }

@@ -330,3 +330,39 @@ test "numbers that are too large to add up are refused" {
   )
   expect weeks_of(rows) fails TooLarge {}
 }
+
+fn stock_of(text: Str) -> Kit {
+  read_van(text, Records { parts: read_parts(parts_file), weeks: weeks_of("a,2026-03-02,seal,1") })
+}
+
+fn van_problem(text: Str) -> Text {
+  _ = stock_of(text) catch e { return "{e}" }
+  "accepted"
+}
+
+test "a van's columns and codes are found as the parts file's are" {
+  expect stock_of("\u{feff}Bin, Quantity ,bin,PART\r\nA1, 6,, seal\u{a0}\r\n\r\nA2,0,,belt")
+    == [0, 6]
+}
+
+test "a part that isn't listed isn't aboard" {
+  expect stock_of("part,quantity\nbelt,2\n") == [2, 0]
+  expect stock_of("part,quantity") == [0, 0]
+}
+
+test van_problem {
+  ""                                     => "there's no column named part, on line 1"
+  "part,quantty\n"                       => "there's no column named quantity, on line 1"
+  "part,quantity\nbelt,1\ncog,0"         => "part cog isn't in the parts file, on line 3"
+  "part,quantity\nbelt,0\n\n belt,0"     => "part belt is listed twice, on line 4"
+  "part,quantity\n,1"                    => "part: can't be blank, on line 2"
+  "part,quantity\nbelt,"                 => "quantity: is empty, but must be a whole number, on line 2"
+  "part,quantity\nbelt,1.5"              => "quantity: must be a whole number, on line 2"
+  "part,quantity\nbelt,-1"               => "quantity: can't be negative, on line 2"
+  "part,quantity\nbelt,9000000000000000" => "the van's parts are too heavy or valuable to add up"
+}
+
+test "two stray quotes can't hide a row of the van file" {
+  expect van_problem("part,quantity,name\nbelt,1,\"Belt\nseal,2,Seal 3/4\"\n")
+    == "{line_break_problem}, on line 2"
+}

@@ -73,3 +73,16 @@ spec fn is_schedule_of(weeks: [Week], jobs: [Job]) -> Bool {
     and keeps_ties(all_jobs(weeks), jobs, (a, b) => a.date < b.date)
     and are_calendar_weeks(weeks)
 }
+
+// The rows of the van file that have been read so far.
+spec fn van_rows() -> [VanRow] { decode_van_row.calls.filter_map(call => call.result) }
+
+spec fn is_stock_of(stock: [Count], rows: [VanRow], parts: [Part]) -> Bool {
+  stock.size == parts.size
+    and (every row in rows {
+      any at, part in parts { part.code == row.part and stock[at] == row.quantity }
+    })
+    and every at, part in parts {
+      stock[at] == 0 or any row in rows { row.part == part.code }
+    }
+}
