@@ -1,4 +1,4 @@
-// spares PARTS JOBS --max-weight KG --max-value AMOUNT [--tries N]
+// spares PARTS JOBS --max-weight KG --max-value AMOUNT [--tries N] [--save FILE]
 import cli
 import glue
 import io
@@ -9,6 +9,7 @@ import ./kits { Limits }
 import ./reading
 import ./records { Count, Value, Weight }
 import ./report { report }
+import ./saving
 
 // Chooses a van's spare parts by the whole repairs that they make possible.
 data Options {
@@ -17,6 +18,7 @@ data Options {
   max_weight: Weight,      // the most that the kit may weigh
   max_value: Value,        // the most that the kit may be worth
   tries: Count = 300_000,  // how many changes to the kit to try
+  save: cli.File?,         // where to write the new kit, as next time's van file
 }
 
 Options is cli.Cli {
@@ -24,7 +26,8 @@ Options is cli.Cli {
   jobs as "JOBS",
   max_weight as "--max-weight KG",
   max_value as "--max-value AMOUNT",
-  tries as "--tries N"
+  tries as "--tries N",
+  save as "--save FILE"
 }
 
 table Problem       | exit_code: u8 {
@@ -43,6 +46,7 @@ fn read_text(file: cli.File) -> Text {
 }
 
 fn read_input(options: Options) -> reading.Input {
+  claim if succeeds { reading.has_unique_codes(result.records.parts) }
   claim if succeeds {
     last reading.read_parts returned parts
       and result.records.parts == parts
@@ -58,6 +62,44 @@ fn read_input(options: Options) -> reading.Input {
   jobs_text = read_text(options.jobs)
   reading.read_jobs(jobs_text, parts) catch e {
     fail Failure { problem: :bad_input, message: "{options.jobs}: {e}" }
+  }
+}
+
+// Whether the file is one that may never be saved over, by this or any other name.
+fn holds_records(file: cli.File, options: Options) -> Bool {
+  io.is_same_file(file.path(), options.parts.path())
+    or io.is_same_file(file.path(), options.jobs.path())
+}
+
+fn refuse_saving_over_records(options: Options) {
+  file = options.save else return
+
+  // If the file can't be looked at, `save` says so after the report.
+  if holds_records(file, options) catch _ { false } {
+    fail Failure {
+      problem: :bad_input,
+      message: "{file}: --save can't replace the parts file or the jobs file",
+    }
+  }
+}
+
+fn save(file: cli.File, text: Str, options: Options) {
+  claim before io.save(_, _, _) { last holds_records returned false }
+  claim if succeeds {
+    any io.save(_, bytes, _) returned _ { bytes == text.bytes }
+  }
+
+  path = file.path()
+  if holds_records(file, options) { fail io.error(path, :changed) }
+
+  earlier = if io.stat(path)?.kind == :file { some(io.read(path)) } else { none }
+  io.save(path, text) catch e {
+    // A save's last step, syncing the folder, can fail when the file has already been replaced.
+    if earlier is some(bytes) and bytes != text.bytes and io.read(path) == text.bytes {
+      io.save(path, bytes)
+    }
+
+    fail e
   }
 }
 
@@ -103,7 +145,17 @@ fn run(options: Options) {
   // A run that prints no report has no warning either.
   claim before Log.line(_) { io.write_stdout returned _ }
 
+  // The new kit is saved, and only once all of its report is out.
+  claim before saving.van_file(_, kit) {
+    last report(_, _, both) returned _ and kit == both.chosen.kit
+  }
+
+  claim before save(_, text, _) {
+    io.write_stdout returned _ and last saving.van_file returned made and text == made
+  }
+
   reading.Input { records, repeats } = read_input(options)
+  refuse_saving_over_records(options)
   limits = Limits { weight: options.max_weight, value: options.max_value }
   both = comparison.compare(records, limits, options.tries) catch e {
     fail match e {
@@ -125,6 +177,12 @@ fn run(options: Options) {
 
   if repeats is some(found) {
     Log.line(system.unquoted_line("spares: {options.jobs}: {found}"))
+  }
+
+  if options.save is some(file) {
+    save(file, saving.van_file(records, both.chosen.kit), options) catch e {
+      fail Failure { problem: :output_lost, message: "the kit couldn't be saved: {e.unquoted()}" }
+    }
   }
 }
 

@@ -1,7 +1,7 @@
 // These tests run the real main, with the real Python, on a simulated machine.
 import glue
 import sim
-import server/scenarios { CommandResult, run_command, write_file }
+import server/scenarios { CommandResult, read_file, run_command, write_file }
 import ./kits { Kit }
 import ./old_module { OldModule }
 import ./records { Records }
@@ -254,5 +254,83 @@ test "the old module is blamed if it crashes" with scenarios, OldModule = Crashi
   with_example(() => {
     expect spares("--max-weight 12 --max-value 400")
       == refused(4, "the old module crashed, or gave an answer of the wrong type")
+  })
+}
+
+const example_kit = """
+  part,quantity,name
+  LOCK,1,Lockout kit
+  AID,1,First aid kit
+  OIL,1,"Hydraulic oil, 5 l"
+  HOSE,1,Pressure hose
+  BELT,1,Drive belt
+  TENS,1,Belt tensioner
+  RELAY,1,Contactor
+  FUSE,3,Fuse
+
+  """
+
+test "the new kit is saved, and the report is as it was" with scenarios {
+  with_example(() => {
+    expect spares("--max-weight 12 --max-value 400 --save next")
+      == CommandResult { stdout: example_report.utf8_lossy() }
+    expect read_file("next") == example_kit
+  })
+}
+
+test "the parts file and the jobs file can't be saved over" with scenarios {
+  name = each("parts", "jobs", "./jobs")
+  with_example(() => {
+    expect spares("--max-weight 12 --max-value 400 --save {name}")
+      == refused(2, "{name}: --save can't replace the parts file or the jobs file")
+    expect read_file("parts") == example_parts.utf8() and read_file("jobs") == example_jobs.utf8()
+  })
+}
+
+test "a kit that can't be saved is still reported" with scenarios {
+  with_example(() => {
+    expect spares("--max-weight 12 --max-value 400 --save nowhere/next") == CommandResult {
+      exit_code: 3,
+      stdout: example_report.utf8_lossy(),
+      stderr: "spares: the kit couldn't be saved: nowhere/next: no such file or folder\n",
+    }
+  })
+}
+
+test "a run that fails leaves the saved file as it was" with scenarios {
+  with_example(() => {
+    write_file("next", "earlier")
+    expect spares("--max-weight 1 --max-value 400 --save next").exit_code == 1
+    OldModule.replay.answer_next([true])
+    expect spares("--max-weight 12 --max-value 400 --save next").exit_code == 4
+    scenarios.main_host().edit_disk(disk => { disk.free_bytes = 0 })
+    expect spares("--max-weight 12 --max-value 400 --save next").exit_code == 3
+    expect read_file("next") == "earlier"
+  })
+}
+
+test "whichever change to the disk fails, a run that fails leaves the file as it was"
+    with scenarios {
+  passing = each(0..8)
+  with_example(() => {
+    write_file("next", "earlier")
+    scenarios.main_host().edit_disk(disk => { disk.failing_changes = [passing] })
+    result = spares("--max-weight 12 --max-value 400 --save next")
+
+    // A save goes on past some failures, such as that of copying the file's attributes.
+    if result.exit_code == 0 {
+      expect read_file("next") == example_kit
+    } else {
+      expect result.exit_code == 3 and read_file("next") == "earlier"
+    }
+  })
+}
+
+test "a kill or a power cut leaves the old file or the whole new one" with scenarios {
+  with_example(() => {
+    write_file("next", "earlier")
+    scenarios.check_all_or_nothing(
+      "parts jobs --max-weight 12 --max-value 400 --tries 0 --save next"
+    )
   })
 }

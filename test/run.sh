@@ -28,3 +28,24 @@ with_a_repeat > again.txt 2> /dev/full
 diff report.txt again.txt
 with_a_repeat > /dev/full 2> error.txt || test $? = 3
 test "$(cut -d : -f 2 error.txt)" = " the output is incomplete"
+
+# No link lets the parts or the jobs be saved over.
+cp "$example/jobs.csv" jobs.csv
+ln -s jobs.csv soft.csv
+ln jobs.csv hard.csv
+for name in soft.csv hard.csv "$PWD/jobs.csv"; do
+  code=0
+  "$PROGRAM" "$example/parts.csv" jobs.csv --max-weight 12 --max-value 400 --save "$name" > none.txt || code=$?
+  test "$code" = 2
+  test ! -s none.txt
+  diff "$example/jobs.csv" jobs.csv
+done
+
+# Nothing is saved if the report is lost, and the report comes first if nothing can be saved.
+echo earlier > next.csv
+expect_exit 3 --max-weight 12 --max-value 400 --save next.csv > /dev/full
+test "$(cat next.csv)" = earlier
+for name in . next.csv/kit.csv /dev/full; do
+  expect_exit 3 --max-weight 12 --max-value 400 --save "$name" > report.txt
+  diff "$example/report.txt" report.txt
+done
