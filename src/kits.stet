@@ -6,6 +6,9 @@ pub type Kit = List<Count>
 
 pub data Limits { weight: Weight, value: Value }
 
+// A real van: what it holds after restocking, and the most that may be spent on changing that.
+pub data Refit { stock: Kit, max_spend: Value? = none }
+
 pub data Load { weight: Weight, value: Value }
 
 spec fn grams_before(end: Int, parts: [Part], kit: [Count]) -> Int {
@@ -80,6 +83,80 @@ proof fn later_parts_only_add(parts: [Part], kit: [Count], end: Int) {
   decreases parts.size - end
 
   if end < parts.size { later_parts_only_add(parts, kit, end + 1) }
+}
+
+// What any kit weighs and is worth, even one that the van may not carry.
+pub fn weigh(parts: [Part], kit: [Count]) -> Load {
+  require kit.size == parts.size
+  claim result.weight.units == grams(parts, kit) and result.value.units == cents(parts, kit)
+
+  var weight = 0, value = 0
+  for at, part in parts {
+    invariant weight == grams_before(at, parts, kit) and value == cents_before(at, parts, kit)
+
+    weight += part.weight.units * kit[at]
+    value += part.value.units * kit[at]
+  }
+
+  Load { weight: Kilograms.units(weight), value: Money.units(value) }
+}
+
+// What's wrong with a real van's stock.
+pub table Fault | message: Str {
+  too_heavy     | "is over the weight limit"
+  too_valuable  | "is over the value limit"
+  unsafe        | "is short of safety items"
+}
+
+pub fn faults(parts: [Part], stock: [Count], limits: Limits) -> List<Fault> {
+  require stock.size == parts.size
+  claim result.has(:too_heavy) == (grams(parts, stock) > limits.weight.units)
+  claim result.has(:too_valuable) == (cents(parts, stock) > limits.value.units)
+  claim result.has(:unsafe) == any at in 0..parts.size { stock[at] < parts[at].required }
+
+  load = weigh(parts, stock)
+  var found = List<Fault>()
+  if load.weight > limits.weight { found.push(:too_heavy) }
+  if load.value > limits.value { found.push(:too_valuable) }
+  if surplus(safety_kit(parts), stock).any(units => units > 0) { found.push(:unsafe) }
+  found
+}
+
+// The units that `kit` has and `other` lacks.
+pub spec fn units_beyond(kit: [Count], other: [Count]) -> [Count] {
+  claim result.size == kit.size
+
+  range_list(0, kit.size).map(at => max((kit.get(at) else 0) - (other.get(at) else 0), 0))
+}
+
+pub fn surplus(kit: [Count], other: [Count]) -> Kit {
+  require kit.size == other.size
+  claim result == units_beyond(kit, other)
+
+  List.filled_by(kit.size, at => max(kit[at] - other[at], 0))
+}
+
+// The value of all that's loaded to turn `stock` into `kit`. Unloading earns nothing back.
+pub spec fn cents_spent(parts: [Part], stock: [Count], kit: [Count]) -> Int {
+  cents(parts, units_beyond(kit, stock))
+}
+
+pub fn spend(parts: [Part], stock: [Count], kit: [Count]) -> Value {
+  claim result.units == cents_spent(parts, stock, kit)
+
+  weigh(parts, surplus(kit, stock)).value
+}
+
+pub spec fn is_affordable(parts: [Part], refit: Refit, kit: [Count]) -> Bool {
+  most = refit.max_spend else return true
+  cents_spent(parts, refit.stock, kit) <= most.units
+}
+
+pub fn Refit.can_afford(self, parts: [Part], kit: [Count]) -> Bool {
+  claim result == is_affordable(parts, self, kit)
+
+  most = @max_spend else return true
+  spend(parts, @stock, kit) <= most
 }
 
 pub spec fn required_counts(parts: [Part]) -> [Count] { parts.map(part => part.required) }

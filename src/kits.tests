@@ -23,3 +23,16 @@ test "a kit without its safety items is refused" {
 test "a huge count doesn't overflow" {
   expect inspect(parts, [1, Int.max_value()], limits) fails :too_heavy
 }
+
+test "a van's faults are all found, in order, and it may be exactly at its limits" {
+  expect faults(parts, [1, 2], limits) == []
+  expect faults(parts, [1, 2], Limits { ..limits, weight: 2.999 }) == [:too_heavy]
+  expect faults(parts, [1, 2], Limits { ..limits, value: 10.19 }) == [:too_valuable]
+  expect faults(parts, [0, 103], limits) == [:too_heavy, :too_valuable, :unsafe]
+}
+
+test "unloading earns nothing back, and the spend may be exactly at its limit" {
+  expect spend(parts, [3, 1], [1, 4]) == 0.30
+  expect Refit { stock: [3, 1], max_spend: 0.30 }.can_afford(parts, [1, 4])
+  expect not Refit { stock: [3, 1], max_spend: 0.29 }.can_afford(parts, [1, 4])
+}
