@@ -11,7 +11,7 @@ import ./search
 // `completed` has an item for each recorded job.
 pub data Outcome { kit: Kit, load: Load, completed: List<Bool> }
 
-pub data Comparison { popular: Outcome, chosen: Outcome }
+pub data Comparison { baseline: Outcome, chosen: Outcome }
 
 pub type Failure = safety_items_refused(Refusal) | old_kit_refused(Refusal) | wrong_replay
 
@@ -27,18 +27,18 @@ pub spec fn is_sound(outcome: Outcome, records: Records, limits: Limits) -> Bool
 
 pub fn compare(records: Records, limits: Limits, tries: Count) -> Comparison {
   claim if succeeds {
-    is_sound(result.popular, records, limits) and is_sound(result.chosen, records, limits)
+    is_sound(result.baseline, records, limits) and is_sound(result.chosen, records, limits)
   }
 
   claim if succeeds {
-    result.popular.completed == replay(result.popular.kit, records.weeks)
+    result.baseline.completed == replay(result.baseline.kit, records.weeks)
       and result.chosen.completed == replay(result.chosen.kit, records.weeks)
   }
 
   // The engineer never drives back more often than with the old kit.
   claim if succeeds {
     result.chosen.completed.count(is_done => is_done)
-      >= result.popular.completed.count(is_done => is_done)
+      >= result.baseline.completed.count(is_done => is_done)
   }
 
   // The baseline is the old module's own kit, for these jobs and these limits.
@@ -48,7 +48,7 @@ pub fn compare(records: Records, limits: Limits, tries: Count) -> Comparison {
 
   claim OldModule.popular_kit.calls.size <= 1
   claim if succeeds {
-    any OldModule.popular_kit(_, _) returned kit { kit == result.popular.kit }
+    any OldModule.popular_kit(_, _) returned kit { kit == result.baseline.kit }
   }
 
   // The search's kit is the new one, unless it breaks a rule or completes fewer jobs.
@@ -57,10 +57,10 @@ pub fn compare(records: Records, limits: Limits, tries: Count) -> Comparison {
       and result.chosen.kit
         == if is_allowed(records.parts, proposal, limits)
             and replay(proposal, records.weeks).count(is_done => is_done)
-              >= result.popular.completed.count(is_done => is_done) {
+              >= result.baseline.completed.count(is_done => is_done) {
                 proposal
               } else {
-                result.popular.kit
+                result.baseline.kit
               }
   }
 
@@ -94,16 +94,16 @@ pub fn compare(records: Records, limits: Limits, tries: Count) -> Comparison {
     fail Failure.old_kit_refused(refusal)
   }
 
-  popular = Outcome { kit, load, completed: checked_replay(records, kit) }
-  chosen = choose(records, limits, popular, search.improve(records, limits, kit, tries))
-  Comparison { popular, chosen }
+  baseline = Outcome { kit, load, completed: checked_replay(records, kit) }
+  chosen = choose(records, limits, baseline, search.improve(records, limits, kit, tries))
+  Comparison { baseline, chosen }
 }
 
 // The old kit stays unless the proposal is allowed, and completes at least as many jobs.
-fn choose(records: Records, limits: Limits, popular: Outcome, proposal: Kit) -> Outcome {
-  load = kits.inspect(records.parts, proposal, limits) catch _ { return popular }
+fn choose(records: Records, limits: Limits, baseline: Outcome, proposal: Kit) -> Outcome {
+  load = kits.inspect(records.parts, proposal, limits) catch _ { return baseline }
   completed = checked_replay(records, proposal)
-  if count_completed(completed) < count_completed(popular.completed) { return popular }
+  if count_completed(completed) < count_completed(baseline.completed) { return baseline }
   Outcome { kit: proposal, load, completed }
 }
 

@@ -2,7 +2,7 @@ import ./samples { SmallDepot, depot, room_for }
 
 test "whole repairs beat popular parts" {
   both = compare(depot("abc|abd|abe|f"), room_for(2), 5000)
-  expect both.popular.kit == [1, 1, 0, 0, 0, 0] and count_completed(both.popular.completed) == 0
+  expect both.baseline.kit == [1, 1, 0, 0, 0, 0] and count_completed(both.baseline.completed) == 0
   expect both.chosen.kit == [0, 0, 0, 0, 0, 1] and count_completed(both.chosen.completed) == 1
 }
 
@@ -15,14 +15,15 @@ test "a safety item keeps its place, though a job could use the room" {
 
 test "the search's kit is never turned down" (small: SmallDepot, tries: u8) {
   both = compare(small.records(), small.limits(), tries)
-  expect both.chosen.kit == search.improve(small.records(), small.limits(), both.popular.kit, tries)
+  expect both.chosen.kit
+    == search.improve(small.records(), small.limits(), both.baseline.kit, tries)
 }
 
 test "a proposal that's worse or too heavy leaves the old kit in place" {
   records = depot("a|a|b")
-  popular = compare(records, room_for(1), 0).popular
-  expect choose(records, room_for(1), popular, [0, 1, 0, 0, 0, 0]) == popular
-  expect choose(records, room_for(1), popular, [1, 1, 0, 0, 0, 0]) == popular
+  baseline = compare(records, room_for(1), 0).baseline
+  expect choose(records, room_for(1), baseline, [0, 1, 0, 0, 0, 0]) == baseline
+  expect choose(records, room_for(1), baseline, [1, 1, 0, 0, 0, 0]) == baseline
 }
 
 test "an old kit that breaks a limit is refused" {

@@ -33,7 +33,7 @@ spec fn shows_totals(row: [Text], title: Str, outcome: Outcome) -> Bool {
 }
 
 pub fn report(records: Records, limits: Limits, both: Comparison) -> Text {
-  proved require is_sound(both.popular, records, limits) and is_sound(both.chosen, records, limits)
+  proved require is_sound(both.baseline, records, limits) and is_sound(both.chosen, records, limits)
 
   // The stock list is the new kit.
   claim any section(title, _, rows, _) returned text {
@@ -46,7 +46,7 @@ pub fn report(records: Records, limits: Limits, both: Comparison) -> Text {
   claim any unicode.format_table(rows, _) returned text {
     result.contains(text)
       and rows.size == 4
-      and shows_totals(rows[1], "Old kit", both.popular)
+      and shows_totals(rows[1], "Old kit", both.baseline)
       and shows_totals(rows[2], "New kit", both.chosen)
   }
 
@@ -54,18 +54,18 @@ pub fn report(records: Records, limits: Limits, both: Comparison) -> Text {
   claim any section(title, _, rows, _) returned text {
     title == "Jobs won"
       and result.contains(text)
-      and lists_jobs(rows, all_jobs(records.weeks), both.chosen.completed, both.popular.completed)
+      and lists_jobs(rows, all_jobs(records.weeks), both.chosen.completed, both.baseline.completed)
   }
 
   claim any section(title, _, rows, _) returned text {
     title == "Jobs lost"
       and result.ends_with(text)
-      and lists_jobs(rows, all_jobs(records.weeks), both.popular.completed, both.chosen.completed)
+      and lists_jobs(rows, all_jobs(records.weeks), both.baseline.completed, both.chosen.completed)
   }
 
   jobs = records.jobs()
-  won = jobs_gained(both.chosen.completed, both.popular.completed)
-  lost = jobs_gained(both.popular.completed, both.chosen.completed)
+  won = jobs_gained(both.chosen.completed, both.baseline.completed)
+  lost = jobs_gained(both.baseline.completed, both.chosen.completed)
   stock = stock_list(records.parts, both)
   dropped = dropped_parts(records.parts, both)
   counts = totals(limits, both)
@@ -105,7 +105,7 @@ fn stock_list(parts: [Part], both: Comparison) -> Text {
 
     if both.chosen.kit[at] == 0 { continue }
     required = if part.required > 0 { "{part.required}" } else { "" }
-    rows.push([part.code, "{both.chosen.kit[at]}", "{both.popular.kit[at]}", required, part.name])
+    rows.push([part.code, "{both.chosen.kit[at]}", "{both.baseline.kit[at]}", required, part.name])
   }
 
   section("Parts to stock", ["Part", "Stock", "Was", "Required", "Name"], rows, [
@@ -119,8 +119,8 @@ fn stock_list(parts: [Part], both: Comparison) -> Text {
 fn dropped_parts(parts: [Part], both: Comparison) -> Text {
   var rows = List<List<Text>>()
   for at, part in parts {
-    if both.chosen.kit[at] == 0 and both.popular.kit[at] > 0 {
-      rows.push([part.code, "{both.popular.kit[at]}", part.name])
+    if both.chosen.kit[at] == 0 and both.baseline.kit[at] > 0 {
+      rows.push([part.code, "{both.baseline.kit[at]}", part.name])
     }
   }
 
@@ -131,13 +131,13 @@ fn totals(limits: Limits, both: Comparison) -> Text {
   claim any unicode.format_table(rows, _) returned text {
     text == result
       and rows.size == 4
-      and shows_totals(rows[1], "Old kit", both.popular)
+      and shows_totals(rows[1], "Old kit", both.baseline)
       and shows_totals(rows[2], "New kit", both.chosen)
   }
 
   rows: List<List<Text>> = [
     ["", "Completed on first visit", "Weight (kg)", "Value"],
-    totals_row("Old kit", both.popular),
+    totals_row("Old kit", both.baseline),
     totals_row("New kit", both.chosen),
     ["Limit", "", "{limits.weight}", "{limits.value}"],
   ]
