@@ -2,6 +2,9 @@
 //
 // A change replays only the weeks that it can affect, and then unloads every unit that no completed
 // job uses. Unloading those never changes the replay. A change can be undone until it's kept.
+//
+// It may be set against the stock that a real van holds, and then it also counts what has to be
+// loaded and unloaded.
 import ./kits { Kit }
 import ./records { Job, Records }
 
@@ -10,15 +13,32 @@ import ./records { Job, Records }
 type Use { week: Size, jobs: List<Size> = [], wanted: Int = 0, used: Int = 0 }
 
 type Need { part: Size, use: Size, quantity: Int }
-type Stock { grams: Int, cents: Int, required: Int, count: Int = 0, uses: List<Size> = [] }
+
+type Stock {
+  grams: Int,
+  cents: Int,
+  required: Int,
+  held: Int,
+  count: Int = 0,
+  uses: List<Size> = [],
+}
+
 type Visit { needs: List<Need>, is_completed: Bool = false }
 type Week { first_job: Size, end_job: Size, first_use: Size, end_use: Size, is_stale: Bool = false }
 
-pub data Score { completed: Int = 0, grams: Int = 0, cents: Int = 0 }
+// `spent` is in cents, and `moved` counts the units that are loaded or unloaded.
+pub data Score {
+  completed: Int = 0,
+  grams: Int = 0,
+  cents: Int = 0,
+  spent: Int = 0,
+  moved: i128 = 0,
+}
 
 pub type Van {
   pub readonly score: Score = Score {},
   stock: List<Stock>,
+  keeps_held: Bool,
   visits: List<Visit> = [],
   uses: List<Use> = [],
   weeks: List<Week> = [],
@@ -29,12 +49,25 @@ pub type Van {
 
 // Loads the kit, apart from the units that no completed job uses.
 pub fn Van.new(records: Records, kit: Kit) -> Van {
-  var van = Van {
-    stock: records.parts.map(part => Stock {
+  loaded_van(records, kit, List.filled(kit.size, 0), false)
+}
+
+// The same, but a unit that the real van holds is only unloaded when that's asked for.
+pub fn Van.keeping(records: Records, kit: Kit, held: Kit) -> Van {
+  loaded_van(records, kit, held, true)
+}
+
+fn loaded_van(records: Records, kit: Kit, held: Kit, keeps_held: Bool) -> Van {
+  var van = Van { stock: [], keeps_held }
+  for at, part in records.parts {
+    van.stock.push(Stock {
       grams: part.weight.units,
       cents: part.value.units,
       required: part.required,
-    }),
+      held: held[at],
+    })
+
+    van.score.moved += held[at]
   }
 
   for week in records.weeks { van.add_week(week.jobs) }
@@ -76,6 +109,9 @@ pub fn Van.completes(self, job: Size) -> Bool { @visits[job].is_completed }
 // Whether the van has more of this part than safety requires.
 pub fn Van.can_spare(self, part: Size) -> Bool { @stock[part].count > @stock[part].required }
 
+// How many of the real van's units of this part are left out.
+pub fn Van.unloaded(self, part: Size) -> Int { max(@stock[part].held - @stock[part].count, 0) }
+
 pub fn Van.spare_parts(self) -> List<Size> {
   List.filled_by(@stock.size, part => Size(part)).filter(part => @can_spare(part))
 }
@@ -101,6 +137,11 @@ pub fn Van.remove_bundle(edit self, part: Size) {
   @settle()
 }
 
+pub fn Van.add_units(edit self, part: Size, units: Int) {
+  @change_count(part, @stock[part].count + units)
+  @settle()
+}
+
 pub fn Van.keep(edit self) {
   @old_counts.clear()
   @flipped_jobs.clear()
@@ -122,6 +163,8 @@ fn Van.load(edit self, part: Size, count: Int) {
   edit stock = @stock[part]
   @score.grams += (count - stock.count) * stock.grams
   @score.cents += (count - stock.count) * stock.cents
+  @score.spent += (max(count, stock.held) - max(stock.count, stock.held)) * stock.cents
+  @score.moved += (count - stock.held).abs() - (stock.count - stock.held).abs()
   stock.count = count
 }
 
@@ -191,10 +234,14 @@ fn Van.replay_week(edit self, at: Size) {
 
 fn Van.unload_unused(edit self, part: Size) {
   var needed = @stock[part].required
-  for use in @stock[part].uses {
-    needed = max(needed, @uses[use].used)
-    if needed == @stock[part].count { return }
+  if @keeps_held {
+    needed = max(needed, min(@stock[part].count, @stock[part].held))
   }
 
-  @set_count(part, needed)
+  for use in @stock[part].uses {
+    if needed == @stock[part].count { return }
+    needed = max(needed, @uses[use].used)
+  }
+
+  if needed != @stock[part].count { @set_count(part, needed) }
 }

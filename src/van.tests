@@ -15,17 +15,25 @@ test "removing a part removes the rest of its bundle, apart from what other jobs
   expect van.kit() == [0, 0, 1, 1, 0, 0] and van.score.completed == 1
 }
 
-type Step = add(u8) | remove(Few) | keep | undo
+test "changes to a part that no job needs don't pile up in the undo log" {
+  var van = Van.keeping(depot("a"), [0, 0, 0, 0, 0, 0], [0, 10, 0, 0, 0, 0])
+  for _ in 0..10 { van.add_units(1, 1) }
+  expect van.kit()[1] == 10 and van.old_counts.size == 10
+}
+
+type Step = add(u8) | remove(Few) | put_back(Few) | keep | undo
 
 test "after any changes, the van agrees with the plain replay" (
   small: SmallDepot,
   extra: [Few; 4],
+  real_stock: [Few; 4]?,
   steps: List<Step>,
 ) {
   records = small.records()
   jobs = records.jobs().size
   start: Kit = List.filled_by(4, part => records.parts[part].required + extra[part])
-  var van = Van(records, start)
+  held: Kit = List.filled_by(4, part => real_stock.map(counts => counts[part]) else 0)
+  var van = if real_stock is none { Van(records, start) } else { Van.keeping(records, start, held) }
   var kept = van.kit()
   expect replay(kept, records.weeks) == replay(start, records.weeks)
 
@@ -33,6 +41,7 @@ test "after any changes, the van agrees with the plain replay" (
     match step {
       :add(n) => if jobs > 0 and not van.completes(n % jobs) { van.add_bundle(n % jobs) }
       :remove(part) => if van.can_spare(part) { van.remove_bundle(part) }
+      :put_back(part) => van.add_units(part, van.unloaded(part))
       :keep => {
         van.keep()
         kept = van.kit()
@@ -50,11 +59,13 @@ test "after any changes, the van agrees with the plain replay" (
       completed: completed.count(is_done => is_done),
       grams: load.weight.units,
       cents: load.value.units,
+      spent: kits.spend(records.parts, held, van.kit()).units,
+      moved: kits.surplus(van.kit(), held).sum() + kits.surplus(held, van.kit()).sum(),
     }
 
-    // Every unit beyond the safety items is used.
+    // Every unit beyond the safety items and the real van's stock is used.
     for part in 0..4 {
-      if not van.can_spare(part) { continue }
+      if not van.can_spare(part) or van.kit()[part] <= held[part] { continue }
       var smaller = van.kit()
       smaller[part] -= 1
       expect replay(smaller, records.weeks) != completed
