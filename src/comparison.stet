@@ -2,9 +2,12 @@
 // they return is checked here.
 import glue
 import tasks
-import ./kits { Kit, Limits, Load, Refusal, cents, grams, is_allowed }
+import ./kits {
+  Kit, Limits, Load, Refit, Refusal, cents, cents_spent, grams, is_affordable, is_allowed,
+}
 import ./old_module { OldModule }
-import ./records { Count, Records }
+import ./records { Count, Records, Value }
+import ./refitting
 import ./replay { is_true_replay, replay }
 import ./search
 
@@ -13,13 +16,21 @@ pub data Outcome { kit: Kit, load: Load, completed: List<Bool> }
 
 pub data Comparison { baseline: Outcome, chosen: Outcome }
 
-pub type Failure = safety_items_refused(Refusal) | old_kit_refused(Refusal) | wrong_replay
+pub type Failure =
+  | safety_items_refused(Refusal)
+  | safety_items_unaffordable(Value)
+  | old_kit_refused(Refusal)
+  | wrong_replay
 
 pub fn count_completed(completed: [Bool]) -> Int { completed.count(is_done => is_done) }
 
 // The kit is one that the van may carry, and all that's said about it is true.
 pub spec fn is_sound(outcome: Outcome, records: Records, limits: Limits) -> Bool {
-  is_allowed(records.parts, outcome.kit, limits)
+  is_allowed(records.parts, outcome.kit, limits) and is_accurate(outcome, records)
+}
+
+pub spec fn is_accurate(outcome: Outcome, records: Records) -> Bool {
+  outcome.kit.size == records.parts.size
     and outcome.load.weight.units == grams(records.parts, outcome.kit)
     and outcome.load.value.units == cents(records.parts, outcome.kit)
     and is_true_replay(outcome.kit, records.weeks, outcome.completed)
@@ -83,9 +94,7 @@ pub fn compare(records: Records, limits: Limits, tries: Count) -> Comparison {
   }
 
   proof kits.safety_kit_is_least(records.parts, limits)
-  _ = kits.inspect(records.parts, kits.safety_kit(records.parts), limits) catch refusal {
-    fail Failure.safety_items_refused(refusal)
-  }
+  check_safety_items_fit(records, limits)
 
   // A call to Python panics if its process ends, or if its answer has the wrong type. Isolating
   // each call turns that into a StopReport.
@@ -97,6 +106,91 @@ pub fn compare(records: Records, limits: Limits, tries: Count) -> Comparison {
   baseline = Outcome { kit, load, completed: checked_replay(records, kit) }
   chosen = choose(records, limits, baseline, search.improve(records, limits, kit, tries))
   Comparison { baseline, chosen }
+}
+
+fn check_safety_items_fit(records: Records, limits: Limits) {
+  _ = kits.inspect(records.parts, kits.safety_kit(records.parts), limits) catch refusal {
+    fail Failure.safety_items_refused(refusal)
+  }
+}
+
+// Sets the new kit beside a real van's stock.
+pub fn compare_with_van(
+  records: Records,
+  limits: Limits,
+  refit: Refit,
+  tries: Count,
+) -> Comparison {
+  require refit.stock.size == records.parts.size
+
+  // The van is shown as it is, and whatever it held, the new kit is one that it may carry.
+  claim if succeeds {
+    result.baseline.kit == refit.stock
+      and is_accurate(result.baseline, records)
+      and is_sound(result.chosen, records, limits)
+  }
+
+  claim if succeeds { is_affordable(records.parts, refit, result.chosen.kit) }
+
+  // The engineer never drives back more often than with a van that met the rules.
+  claim if succeeds and is_allowed(records.parts, refit.stock, limits) {
+    result.chosen.completed.count(is_done => is_done)
+      >= result.baseline.completed.count(is_done => is_done)
+  }
+
+  // Nor more often than with the kit from a run without the van, if that kit can be afforded.
+  claim before compare(given, allowed, effort) {
+    identical(given, records) and allowed == limits and effort == tries
+  }
+
+  claim if succeeds {
+    last compare returned fresh
+      and if is_affordable(records.parts, refit, fresh.chosen.kit) {
+        result.chosen.completed.count(is_done => is_done)
+          >= fresh.chosen.completed.count(is_done => is_done)
+      }
+  }
+
+  // The safety items are blamed exactly when they alone break a limit, and their cost is right.
+  claim (fails Failure.safety_items_refused(_))
+    == not is_allowed(records.parts, kits.required_counts(records.parts), limits)
+  claim (fails Failure.safety_items_unaffordable(_))
+    == (is_allowed(records.parts, kits.required_counts(records.parts), limits)
+      and not is_affordable(records.parts, refit, kits.required_counts(records.parts)))
+  claim if fails Failure.safety_items_unaffordable(cost) {
+    cost.units == cents_spent(records.parts, refit.stock, kits.required_counts(records.parts))
+  }
+
+  check_safety_items_fit(records, limits)
+  safety = kits.safety_kit(records.parts)
+  if not refit.can_afford(records.parts, safety) {
+    fail Failure.safety_items_unaffordable(kits.spend(records.parts, refit.stock, safety))
+  }
+
+  fresh = compare(records, limits, tries).chosen.kit
+  proposal = refitting.improve(records, limits, refit, fresh)
+  kit = choose_refit(records, limits, refit, fresh, proposal)
+  Comparison { baseline: outcome_of(records, refit.stock), chosen: outcome_of(records, kit) }
+}
+
+// The proposal is taken unless it breaks a rule, or a kit that breaks none completes more jobs.
+fn choose_refit(records: Records, limits: Limits, refit: Refit, fresh: Kit, proposal: Kit) -> Kit {
+  var best = kits.safety_kit(records.parts)
+  best = prefer(records, limits, refit, fresh, best)
+  best = prefer(records, limits, refit, refit.stock, best)
+  prefer(records, limits, refit, proposal, best)
+}
+
+fn prefer(records: Records, limits: Limits, refit: Refit, kit: Kit, fallback: Kit) -> Kit {
+  _ = kits.inspect(records.parts, kit, limits) catch _ { return fallback }
+  if not refit.can_afford(records.parts, kit) { return fallback }
+
+  completed = count_completed(replay(kit, records.weeks))
+  if completed < count_completed(replay(fallback, records.weeks)) { fallback } else { kit }
+}
+
+fn outcome_of(records: Records, kit: Kit) -> Outcome {
+  Outcome { kit, load: kits.weigh(records.parts, kit), completed: checked_replay(records, kit) }
 }
 
 // The old kit stays unless the proposal is allowed, and completes at least as many jobs.

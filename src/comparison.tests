@@ -37,3 +37,39 @@ test "a replay that uses a part twice is refused" {
 }
 
 expect jobs_gained([true, true, false, true], [true, false, true, false]) == [1, 3]
+
+test "a van that breaks a rule is shown as it is, and put right though that loses jobs" {
+  var records = depot("a b")
+  records.parts[5].required = 1
+  both = compare_with_van(records, room_for(1), Refit { stock: [1, 1, 0, 0, 0, 0] }, 5000)
+  expect both.baseline == Outcome {
+    kit: [1, 1, 0, 0, 0, 0],
+    load: Load { weight: 2, value: 2 },
+    completed: [true, true],
+  }
+
+  expect both.chosen.kit == [0, 0, 0, 0, 0, 1]
+}
+
+test "missing safety items are bought first, and refused if they alone cost too much" {
+  var records = depot("a"), refit = Refit { stock: [0, 5, 0, 0, 0, 1], max_spend: 2 }
+  records.parts[5].required = 3
+  expect compare_with_van(records, room_for(9), refit, 5000).chosen.kit == [0, 5, 0, 0, 0, 3]
+
+  refit.max_spend = 1.99
+  expect compare_with_van(records, room_for(9), refit, 5000) fails :safety_items_unaffordable(2)
+  expect compare_with_van(records, room_for(2), refit, 5000) fails :safety_items_refused(:too_heavy)
+}
+
+test "a proposal that's worse, too heavy or too costly gives way to the van or the fresh kit" {
+  records = depot("a|b|b|c|c")
+  stock: Kit = [1, 0, 0, 0, 0, 0]
+  fresh: Kit = [0, 1, 0, 0, 0, 0]
+  as_good: Kit = [0, 0, 1, 0, 0, 0]
+  proposal: Kit = each([0, 0, 0, 1, 0, 0], [0, 1, 1, 0, 0, 0], [])
+  no_spend = Refit { stock, max_spend: 0 }
+  expect choose_refit(records, room_for(1), Refit { stock }, fresh, proposal) == fresh
+  expect choose_refit(records, room_for(1), no_spend, fresh, proposal) == stock
+  expect choose_refit(records, room_for(1), no_spend, fresh, as_good) == stock
+  expect choose_refit(records, room_for(1), Refit { stock }, fresh, as_good) == as_good
+}

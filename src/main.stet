@@ -109,6 +109,10 @@ fn explain(failure: comparison.Failure) -> Failure {
       problem: :no_kit_fits,
       message: "a kit of just the safety items {refusal.message}",
     }
+    :safety_items_unaffordable(cost) => Failure {
+      problem: :no_kit_fits,
+      message: "the missing safety items would cost {cost}, which is over the spend limit",
+    }
     :old_kit_refused(refusal) => Failure {
       problem: :old_module_failed,
       message: "the old module's kit {refusal.message}",
