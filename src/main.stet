@@ -1,13 +1,14 @@
-// spares PARTS JOBS --max-weight KG --max-value AMOUNT [--tries N] [--save FILE]
+// spares PARTS JOBS --max-weight KG --max-value AMOUNT [--tries N]
+//   [--van FILE [--max-spend AMOUNT]] [--save FILE]
 import cli
 import glue
 import io
 import system
 import tasks
-import ./comparison
-import ./kits { Limits }
+import ./comparison { Comparison }
+import ./kits { Limits, Refit }
 import ./reading
-import ./records { Count, Value, Weight }
+import ./records { Count, Records, Value, Weight }
 import ./report { report }
 import ./saving
 
@@ -18,8 +19,10 @@ data Options {
   max_weight: Weight,      // the most that the kit may weigh
   max_value: Value,        // the most that the kit may be worth
   tries: Count = 300_000,  // how many changes to the kit to try
+  van: cli.File?,          // what the van holds now, as CSV with the columns part and quantity
+  max_spend: Value?,       // the most that the parts to load into that van may be worth
   save: cli.File?,         // where to write the new kit, as next time's van file
-}
+} where max_spend is none or van is not none, "--max-spend needs --van"
 
 Options is cli.Cli {
   parts as "PARTS",
@@ -27,6 +30,8 @@ Options is cli.Cli {
   max_weight as "--max-weight KG",
   max_value as "--max-value AMOUNT",
   tries as "--tries N",
+  van as "--van FILE",
+  max_spend as "--max-spend AMOUNT",
   save as "--save FILE"
 }
 
@@ -63,6 +68,25 @@ fn read_input(options: Options) -> reading.Input {
   reading.read_jobs(jobs_text, parts) catch e {
     fail Failure { problem: :bad_input, message: "{options.jobs}: {e}" }
   }
+}
+
+fn read_refit(options: Options, records: Records) -> Refit? {
+  proved require reading.has_unique_codes(records.parts)
+  claim if succeeds { (result is none) == (options.van is none) }
+  claim if succeeds and result is some(refit) {
+    last reading.read_van(_, known) returned stock
+      and identical(known, records)
+      and refit.stock == stock
+      and refit.max_spend == options.max_spend
+  }
+
+  file = try options.van
+  text = read_text(file)
+  stock = reading.read_van(text, records) catch e {
+    fail Failure { problem: :bad_input, message: "{file}: {e}" }
+  }
+
+  Refit { stock, max_spend: options.max_spend }
 }
 
 // Whether the file is one that may never be saved over, by this or any other name.
@@ -124,20 +148,62 @@ fn explain(failure: comparison.Failure) -> Failure {
   }
 }
 
+fn compare(records: Records, limits: Limits, refit: Refit?, tries: Count) -> Comparison {
+  // A real van is the old kit, if there is one.
+  claim if succeeds {
+    match refit {
+      some(van) => last comparison.compare_with_van(given, allowed, real, _) returned both
+        and identical(given, records)
+        and allowed == limits
+        and real == van
+        and result == both
+      none => last comparison.compare(given, allowed, _) returned both
+        and identical(given, records)
+        and allowed == limits
+        and result == both
+    }
+  }
+
+  {
+    match refit {
+      some(van) => comparison.compare_with_van(records, limits, van, tries)
+      none => comparison.compare(records, limits, tries)
+    }
+  } catch e {
+    fail match e {
+      comparison.Failure(failure) => explain(failure)
+      glue.LibraryError(error) => Failure {
+        problem: :old_module_failed,
+        message: "the old module failed: {error.message}",
+      }
+      tasks.StopReport(_) => Failure {
+        problem: :old_module_failed,
+        message: "the old module crashed, or gave an answer of the wrong type",
+      }
+    }
+  }
+}
+
+fn warn(message: Str) { Log.line(system.unquoted_line("spares: {message}")) }
+
 fn run(options: Options) {
-  // The kits are compared on the records that were read, and within the limits that were given.
-  claim before comparison.compare(records, limits, _) {
+  // The kits are compared on the records and the van that were read, and within the limits that
+  // were given.
+  claim before compare(records, limits, refit, _) {
     last read_input returned found
       and identical(records, found.records)
+      and last read_refit returned van
+      and refit == van
       and limits.weight == options.max_weight
       and limits.value == options.max_value
   }
 
   // Nothing is printed but the report of that comparison, and a run that succeeds has printed it.
-  claim before report(records, limits, both) {
-    last comparison.compare(given, allowed, _) returned compared
+  claim before report(records, limits, both, refit) {
+    last compare(given, allowed, van, _) returned compared
       and identical(records, given)
       and limits == allowed
+      and refit == van
       and both == compared
   }
 
@@ -151,7 +217,7 @@ fn run(options: Options) {
 
   // The new kit is saved, and only once all of its report is out.
   claim before saving.van_file(_, kit) {
-    last report(_, _, both) returned _ and kit == both.chosen.kit
+    last report(_, _, both, _) returned _ and kit == both.chosen.kit
   }
 
   claim before save(_, text, _) {
@@ -159,28 +225,19 @@ fn run(options: Options) {
   }
 
   reading.Input { records, repeats } = read_input(options)
+  refit = read_refit(options, records)
   refuse_saving_over_records(options)
   limits = Limits { weight: options.max_weight, value: options.max_value }
-  both = comparison.compare(records, limits, options.tries) catch e {
-    fail match e {
-      comparison.Failure(failure) => explain(failure)
-      glue.LibraryError(error) => Failure {
-        problem: :old_module_failed,
-        message: "the old module failed: {error.message}",
-      }
-      tasks.StopReport(_) => Failure {
-        problem: :old_module_failed,
-        message: "the old module crashed, or gave an answer of the wrong type",
-      }
-    }
-  }
-
-  io.write_stdout(report(records, limits, both)) catch e {
+  both = compare(records, limits, refit, options.tries)
+  io.write_stdout(report(records, limits, both, refit)) catch e {
     fail Failure { problem: :output_lost, message: "the output is incomplete: {e}" }
   }
 
-  if repeats is some(found) {
-    Log.line(system.unquoted_line("spares: {options.jobs}: {found}"))
+  if repeats is some(found) { warn("{options.jobs}: {found}") }
+  if options.van is some(file) {
+    for fault in kits.faults(records.parts, both.baseline.kit, limits) {
+      warn("{file}: the van {fault.message}")
+    }
   }
 
   if options.save is some(file) {

@@ -1,8 +1,8 @@
 // Lays out a comparison for the person who loads the van.
 import unicode { Align }
-import ./comparison { Comparison, Outcome, count_completed, is_sound, jobs_gained }
-import ./kits { Limits }
-import ./records { Count, Job, Part, Records, all_jobs }
+import ./comparison { Comparison, Outcome, count_completed, is_accurate, is_sound, jobs_gained }
+import ./kits { Kit, Limits, Refit, cents_spent, units_beyond }
+import ./records { Count, Job, Part, Records, Value, all_jobs }
 
 // There's a row for each job that `winner` completes and `loser` doesn't, in order, and no others.
 // It starts with the job's id.
@@ -32,14 +32,22 @@ spec fn shows_totals(row: [Text], title: Str, outcome: Outcome) -> Bool {
     and row[3] == "{outcome.load.value}"
 }
 
-pub fn report(records: Records, limits: Limits, both: Comparison) -> Text {
-  proved require is_sound(both.baseline, records, limits) and is_sound(both.chosen, records, limits)
+pub fn report(records: Records, limits: Limits, both: Comparison, refit: Refit? = none) -> Text {
+  proved require is_accurate(both.baseline, records) and is_sound(both.chosen, records, limits)
+  proved require refit is not some(van) or van.stock == both.baseline.kit
 
   // The stock list is the new kit.
   claim any section(title, _, rows, _) returned text {
     title == "Parts to stock"
       and result.starts_with(text)
       and lists_kit(rows, records.parts, both.chosen.kit)
+  }
+
+  // A real van's report has what to load and unload, to get from its stock to the new kit.
+  claim if refit is some(van) {
+    any refit_lists(parts, given, kit) returned text {
+      parts == records.parts and given == van and kit == both.chosen.kit and result.contains(text)
+    }
   }
 
   // Each kit's count, weight and value are in its own row.
@@ -67,18 +75,22 @@ pub fn report(records: Records, limits: Limits, both: Comparison) -> Text {
   won = jobs_gained(both.chosen.completed, both.baseline.completed)
   lost = jobs_gained(both.baseline.completed, both.chosen.completed)
   stock = stock_list(records.parts, both)
-  dropped = dropped_parts(records.parts, both)
+  changes = match refit {
+    some(van) => refit_lists(records.parts, van, both.chosen.kit)
+    none => dropped_parts(records.parts, both)
+  }
+
   counts = totals(limits, both)
   won_list = job_list("Jobs won", won, jobs, records.parts)
   lost_list = job_list("Jobs lost", lost, jobs, records.parts)
-  page(stock, dropped, counts, won_list, lost_list)
+  page(stock, changes, counts, won_list, lost_list)
 }
 
-fn page(stock: Str, dropped: Str, counts: Str, won: Str, lost: Str) -> Text {
+fn page(stock: Str, changes: Str, counts: Str, won: Str, lost: Str) -> Text {
   claim result.starts_with(stock) and result.ends_with(lost)
-  claim result.contains(counts) and result.contains(won)
+  claim result.contains(changes) and result.contains(counts) and result.contains(won)
 
-  "{stock}\n{dropped}\n{counts}\n{won}\n{lost}"
+  "{stock}\n{changes}\n{counts}\n{won}\n{lost}"
 }
 
 fn section(title: Str, header: List<Text>, rows: List<List<Text>>, alignments: [Align]) -> Text {
@@ -125,6 +137,51 @@ fn dropped_parts(parts: [Part], both: Comparison) -> Text {
   }
 
   section("Parts no longer stocked", ["Part", "Was", "Name"], rows, [:left, :right])
+}
+
+fn refit_lists(parts: [Part], refit: Refit, kit: Kit) -> Text {
+  claim any section(title, _, rows, _) returned text {
+    title == "Parts to load"
+      and result.starts_with(text)
+      and lists_kit(rows, parts, units_beyond(kit, refit.stock))
+  }
+
+  claim any section(title, _, rows, _) returned text {
+    title == "Parts to unload"
+      and result.contains(text)
+      and lists_kit(rows, parts, units_beyond(refit.stock, kit))
+  }
+
+  claim any spend_line(spend, most) returned text {
+    spend.units == cents_spent(parts, refit.stock, kit)
+      and most == refit.max_spend
+      and result.ends_with(text)
+  }
+
+  loads = moved_parts("Parts to load", parts, kits.surplus(kit, refit.stock))
+  unloads = moved_parts("Parts to unload", parts, kits.surplus(refit.stock, kit))
+  spend = spend_line(kits.spend(parts, refit.stock, kit), refit.max_spend)
+  "{loads}\n{unloads}\n{spend}"
+}
+
+fn moved_parts(title: Str, parts: [Part], units: Kit) -> Text {
+  claim any section(heading, _, rows, _) returned text {
+    heading == title and text == result and lists_kit(rows, parts, units)
+  }
+
+  var rows = List<List<Text>>()
+  for at, part in parts {
+    invariant lists_kit(rows, parts[..at], units)
+
+    if units[at] == 0 { continue }
+    rows.push([part.code, "{units[at]}", "{part.value * units[at]}", part.name])
+  }
+
+  section(title, ["Part", "Units", "Value", "Name"], rows, [:left, :right, :right])
+}
+
+fn spend_line(spend: Value, max_spend: Value?) -> Text {
+  if max_spend is some(most) { "Spend: {spend} of {most}\n" } else { "Spend: {spend}\n" }
 }
 
 fn totals(limits: Limits, both: Comparison) -> Text {

@@ -34,3 +34,23 @@ test "the old kit's counts are shown, for the parts that stay and those that go"
     "a       4",
   ]
 }
+
+test "a row to load or unload has the value of all its units" {
+  var records = depot("")
+  records.parts[0].value = 2.5
+  records.parts[1].value = 400
+  refit = Refit { stock: [1, 12, 4, 0, 0, 0], max_spend: 1000 }
+  expect refit_lists(records.parts, refit, [4, 2, 4, 0, 0, 1]) == """
+    Parts to load: 2
+    Part  Units  Value  Name
+    a         3   7.50
+    f         1   1.00
+
+    Parts to unload: 1
+    Part  Units    Value  Name
+    b        10  4000.00
+
+    Spend: 8.50 of 1000.00
+
+    """
+}
