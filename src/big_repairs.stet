@@ -1,9 +1,9 @@
 // Finds the common repairs that take up so much of the van that the search has to be told to carry
 // them.
-import ./kits { Limits }
+import ./kits { Kit, Limits, Refit }
 import ./records { Job, Part, Records, Week }
 
-// A job is big if it takes this share of the room that the safety items leave under either limit.
+// A job is big if it takes this share of the room that the safety items leave under any limit.
 const big_share = 0.25
 
 // How many of the commonest big repairs are worth a trial.
@@ -13,21 +13,44 @@ const most_repairs = 4
 data Extra { part: Size, units: Int }
 
 // What the required parts leave of each limit.
-data Room { grams: Int, cents: Int }
+data Room { grams: Int, cents: Int, budget: Budget? }
 
-fn Room.new(parts: [Part], limits: Limits) -> Room {
+// What they leave to spend, and the units beyond them that the van already holds.
+data Budget { cents: Int, free: Kit }
+
+fn Room.new(parts: [Part], limits: Limits, refit: Refit?) -> Room {
   Room {
     grams: limits.weight.units - parts.sum(part => part.required * part.weight.units),
     cents: limits.value.units - parts.sum(part => part.required * part.value.units),
+    budget: budget_left(parts, refit),
   }
 }
 
-// The share of the room that these take, under the tighter limit, or none if they don't fit.
+fn budget_left(parts: [Part], refit: Refit?) -> Budget? {
+  van = try refit
+  most = try van.max_spend
+  required = kits.safety_kit(parts)
+  Budget {
+    cents: most.units - kits.spend(parts, van.stock, required).units,
+    free: kits.surplus(van.stock, required),
+  }
+}
+
+// The share of the room that these take, under the tightest limit, or none if they don't fit.
 fn Room.share(self, parts: [Part], extras: [Extra]) -> F64? {
   grams = extras.sum(extra => extra.units * parts[extra.part].weight.units)
   cents = extras.sum(extra => extra.units * parts[extra.part].value.units)
-  if grams > @grams or cents > @cents { return none }
-  max(F64(grams) / F64(max(@grams, 1)), F64(cents) / F64(max(@cents, 1)))
+  load = max(try fraction(grams, @grams), try fraction(cents, @cents))
+  budget = @budget else return load
+  spend = extras.sum(extra => {
+    max(extra.units - budget.free[extra.part], 0) * parts[extra.part].value.units
+  })
+
+  max(load, try fraction(spend, budget.cents))
+}
+
+fn fraction(amount: Int, room: Int) -> F64? {
+  if amount > room { none } else { F64(amount) / F64(max(room, 1)) }
 }
 
 // What a job lacks if the van set out with just the required parts, and those in `used` are gone.
@@ -73,15 +96,22 @@ fn find_repairs(records: Records, room: Room) -> List<Repair> {
 
 // Marks the repair's usual parts as required, and leaves out the jobs that can't fit beside them.
 // It's none if no job can.
-fn with_required(repair: Repair, records: Records, limits: Limits) -> Records? {
+fn with_required(repair: Repair, records: Records, limits: Limits, refit: Refit?) -> Records? {
   var parts = copy records.parts
   for extra in repair.usual_extras() { parts[extra.part].required += extra.units }
-  room = Room(parts, limits)
+  fitting = jobs_that_fit(Records { parts, weeks: records.weeks }, limits, refit)
+  if fitting.weeks.all(week => week.jobs.is_empty()) { return none }
+  fitting
+}
+
+// Leaves out the jobs that no kit within the limits could complete.
+pub fn jobs_that_fit(records: Records, limits: Limits, refit: Refit?) -> Records {
+  parts = records.parts
+  room = Room(parts, limits, refit)
   weeks = records.weeks.map(week => Week {
     jobs: week.jobs.filter(job => room.share(parts, lacking(job, parts, Map())) is not none),
   })
 
-  if weeks.all(week => week.jobs.is_empty()) { return none }
   Records { parts, weeks }
 }
 
@@ -89,17 +119,17 @@ fn with_required(repair: Repair, records: Records, limits: Limits) -> Records? {
 // another fits beside the commonest, and that may be the same repair twice a week. The van may
 // carry each one's required parts, and a kit that has those completes as many jobs there as in
 // `records`.
-pub fn options(records: Records, limits: Limits) -> List<Records> {
-  room = Room(records.parts, limits)
+pub fn options(records: Records, limits: Limits, refit: Refit? = none) -> List<Records> {
+  room = Room(records.parts, limits, refit)
   repairs = find_repairs(records, room)
   commonest = repairs.first() else return []
 
   // A repair that's far rarer than that is left out, since it could win a trial by luck.
   rare = max(commonest.weeks.size / 3, 1)
   common = repairs.first_items(most_repairs).filter(repair => repair.weeks.size > rare)
-  singles = common.filter_map(repair => with_required(repair, records, limits))
+  singles = common.filter_map(repair => with_required(repair, records, limits, refit))
   first = singles.first() else return []
   second =
     find_repairs(first, room).first_where(repair => repair.weeks.size > rare) else return singles
-  singles + [with_required(second, first, limits) else return singles]
+  singles + [with_required(second, first, limits, refit) else return singles]
 }

@@ -1,3 +1,4 @@
+import ./records { Money }
 import ./replay { replay }
 import ./samples { SmallDepot, depot, room_for }
 
@@ -31,6 +32,13 @@ test "the commonest repair is also tried with a second, or twice, where both fit
 
 test "a repair isn't tried if its usual parts don't fit together" {
   expect required_in("aabc|aabd|aacd", 4) == []
+}
+
+test "a repair is also big if what the van lacks of it takes a quarter of the budget" {
+  (most, held, expected) = each((9, 1, 0), (8, 1, 3), (2, 1, 3), (1, 1, 0), (8, 2, 0))
+  refit = Refit { stock: [held, 0, 0, 0, 0, 0], max_spend: Money.units(100 * most) }
+  found = options(depot("aaa|aaa"), room_for(99), refit)
+  expect (found.first()?.parts.first()?.required else 0) == expected
 }
 
 test "each option keeps the safety items, fits the van, and loses no job that could be completed" (

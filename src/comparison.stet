@@ -168,7 +168,7 @@ pub fn compare_with_van(
   }
 
   fresh = compare(records, limits, tries).chosen.kit
-  proposal = refitting.improve(records, limits, refit, fresh)
+  proposal = refitting.improve(records, limits, refit, fresh, tries)
   kit = choose_refit(records, limits, refit, fresh, proposal)
   Comparison { baseline: outcome_of(records, refit.stock), chosen: outcome_of(records, kit) }
 }

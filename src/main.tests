@@ -9,6 +9,8 @@ import ./records { Records }
 const example_parts: [u8] = embed "../example/parts.csv"
 const example_jobs: [u8] = embed "../example/jobs.csv"
 const example_report: [u8] = embed "../example/report.txt"
+const example_van: [u8] = embed "../example/van.csv"
+const example_van_report: [u8] = embed "../example/van_report.txt"
 
 fn with_example(scene: fn()) {
   scenarios.run(main, autostart: false, () => {
@@ -477,5 +479,97 @@ test "a bad van file or spend limit is refused" with scenarios {
     write_file("van", "part,quantity\n")
     expect spares("{roomy} --van van --max-spend -1")
       == refused(2, "--max-spend: can't be negative (see --help)")
+  })
+}
+
+test "a van is updated within a budget, and the saved kit is next time's van" with scenarios {
+  with_example(() => {
+    write_file("van", example_van)
+    expect spares("{roomy} --van van --max-spend 93 --save next")
+      == CommandResult { stdout: example_van_report.utf8_lossy() }
+
+    saved = read_file("next")
+    expect spares("{roomy} --van next --max-spend 0 --save next") == CommandResult {
+      stdout: """
+        Parts to stock: 7
+        Part    Stock  Was  Required  Name
+        LOCK        1    1         1  Lockout kit
+        AID         1    1         1  First aid kit
+        OIL         1    1            Hydraulic oil, 5 l
+        FILTER      1    1            Hydraulic filter
+        HOSE        1    1            Pressure hose
+        RELAY       1    1            Contactor
+        FUSE        3    3         2  Fuse
+
+        Parts to load: none
+
+        Parts to unload: none
+
+        Spend: 0.00 of 0.00
+
+                 Completed on first visit  Weight (kg)   Value
+        Old kit                   5 of 11        9.360  215.50
+        New kit                   5 of 11        9.360  215.50
+        Limit                                   12.000  400.00
+
+        Jobs won: none
+
+        Jobs lost: none
+
+        """,
+    }
+
+    expect read_file("next") == saved
+  })
+}
+
+test "with nothing to spend, a part is unloaded if that completes more jobs" with scenarios {
+  with_example(() => {
+    write_file(
+      "parts",
+      "part,name,weight_kg,value,required\nSEAL,Shaft seal,0.1,9,\nBRG,Bearing,1,40,\n",
+    )
+    write_file(
+      "jobs",
+      """
+        job,date,part,quantity
+        1,2026-11-02,SEAL,2
+        1,2026-11-02,BRG,1
+        2,2026-11-03,SEAL,1
+        3,2026-11-04,SEAL,1
+
+        """,
+    )
+    write_file("van", "part,quantity\nSEAL,2\nBRG,1\n")
+    expect spares("--max-weight 5 --max-value 100 --van van --max-spend 0") == CommandResult {
+      stdout: """
+        Parts to stock: 1
+        Part  Stock  Was  Required  Name
+        SEAL      2    2            Shaft seal
+
+        Parts to load: none
+
+        Parts to unload: 1
+        Part  Units  Value  Name
+        BRG       1  40.00  Bearing
+
+        Spend: 0.00 of 0.00
+
+                 Completed on first visit  Weight (kg)   Value
+        Old kit                    1 of 3        1.200   58.00
+        New kit                    2 of 3        0.200   18.00
+        Limit                                    5.000  100.00
+
+        Jobs won: 2
+        Job  Date        Needs
+        2    2026-11-03  1 x SEAL
+        3    2026-11-04  1 x SEAL
+
+        Jobs lost: 1
+        Job  Date        Needs
+        1    2026-11-02  2 x SEAL, 1 x BRG
+
+        """,
+    }
   })
 }

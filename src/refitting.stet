@@ -1,15 +1,27 @@
 // Looks for the best kit to change a real van's stock into.
+import ./big_repairs
 import ./keeping
 import ./kits { Kit, Limits, Refit }
-import ./records { Records }
+import ./records { Count, Records }
+import ./search
+import ./van { Van }
 
-// `fresh` is the kit that was chosen without regard to the van.
-pub fn improve(records: Records, limits: Limits, refit: Refit, fresh: Kit) -> Kit {
-  start = if refit.can_afford(records.parts, fresh) {
-    fresh
-  } else {
-    kits.safety_kit(records.parts)
-  }
+// `fresh` is the kit that was chosen without regard to the van. The safety items have to be within
+// all three limits. The same arguments always give the same kit.
+pub fn improve(records: Records, limits: Limits, refit: Refit, fresh: Kit, tries: Count) -> Kit {
+  possible = big_repairs.jobs_that_fit(records, limits, refit)
+  start = best_start(possible, limits, refit, fresh)
+  keeping.keep_most(possible, limits, refit, search.improve(possible, limits, start, tries, refit))
+}
 
-  keeping.keep_most(records, limits, refit, start)
+// The best kit that's at hand, and within all three limits.
+fn best_start(records: Records, limits: Limits, refit: Refit, fresh: Kit) -> Kit {
+  safety = kits.safety_kit(records.parts)
+  made_safe: Kit = List.filled_by(safety.size, part => max(refit.stock[part], safety[part]))
+  vans = [made_safe, Van(records, made_safe).kit(), fresh, safety]
+    .filter(kit => kits.faults(records.parts, kit, limits).is_empty())
+    .filter(kit => refit.can_afford(records.parts, kit))
+    .map(kit => Van.keeping(records, kit, refit.stock))
+  best = vans.min_by(van => keeping.rank(van.score)) else panic("the safety items fit")
+  best.kit()
 }

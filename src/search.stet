@@ -8,7 +8,7 @@
 // no room to put it back. So the search is run again with the best of the big repairs required.
 import random
 import ./big_repairs
-import ./kits { Kit, Limits }
+import ./kits { Kit, Limits, Refit }
 import ./records { Count, Job, Records }
 import ./van { Score, Van }
 
@@ -49,21 +49,41 @@ fn Price.adjust(edit self, load: Int) {
   @per_unit = changed.clamp(@lowest, @highest)
 }
 
-fn is_within(score: Score, limits: Limits, extra_percent: Int) -> Bool {
-  i128(score.grams) * 100 <= i128(limits.weight.units) * (100 + extra_percent)
-    and i128(score.cents) * 100 <= i128(limits.value.units) * (100 + extra_percent)
+// What a kit has to stay within. `refit` is the real van that it's for, if there is one.
+data Goal { limits: Limits, refit: Refit? }
+
+fn Goal.van(self, records: Records, kit: Kit) -> Van { Van(records, kit, @refit?.stock) }
+
+fn Goal.max_spend(self) -> Int? { @refit?.max_spend?.units }
+
+fn Goal.allows(self, score: Score, extra_percent: Int = 0) -> Bool {
+  is_within(score.grams, @limits.weight.units, extra_percent)
+    and is_within(score.cents, @limits.value.units, extra_percent)
+    and (@max_spend() is not some(most) or is_within(score.spent, most, extra_percent))
 }
 
-// More jobs come first, then less value, and then less weight.
+fn is_within(amount: Int, limit: Int, extra_percent: Int) -> Bool {
+  i128(amount) * 100 <= i128(limit) * (100 + extra_percent)
+}
+
+// More jobs come first, then less spend, less value and less weight. With no real van, the spend is
+// just the value.
 fn is_better(a: Score, b: Score) -> Bool {
-  (-a.completed, a.cents, a.grams) < (-b.completed, b.cents, b.grams)
+  (-a.completed, a.spent, a.cents, a.grams) < (-b.completed, b.spent, b.cents, b.grams)
 }
 
 // `start` has to be a kit that the van may carry. The same arguments always give the same kit.
-pub fn improve(records: Records, limits: Limits, start: Kit, tries: Count) -> Kit {
-  var best = Van(records, heat_and_cool(records, limits, start, tries))
-  for kit in with_big_repairs(records, limits, tries) {
-    van = Van(records, kit)
+pub fn improve(
+  records: Records,
+  limits: Limits,
+  start: Kit,
+  tries: Count,
+  refit: Refit? = none,
+) -> Kit {
+  goal = Goal { limits, refit }
+  var best = goal.van(records, heat_and_cool(records, goal, start, tries))
+  for kit in with_big_repairs(records, goal, tries) {
+    van = goal.van(records, kit)
     if is_better(van.score, best.score) { best = van }
   }
 
@@ -72,30 +92,30 @@ pub fn improve(records: Records, limits: Limits, start: Kit, tries: Count) -> Ki
 
 // Gives each common, big repair a short trial, and the rest of the tries to the one that did best.
 // Returns the kit from each of those searches.
-fn with_big_repairs(records: Records, limits: Limits, tries: Count) -> List<Kit> {
+fn with_big_repairs(records: Records, goal: Goal, tries: Count) -> List<Kit> {
   percent = tries / 100
   if percent == 0 { return [] }
 
-  options = big_repairs.options(records, limits)
-  trials = options.map(option => fill(option, limits, trial_percent * percent))
-  best = trials.find_max_by(kit => Van(records, kit).score.completed) else return []
+  options = big_repairs.options(records, goal.limits, goal.refit)
+  trials = options.map(option => fill(option, goal, trial_percent * percent))
+  best = trials.find_max_by(kit => goal.van(records, kit).score.completed) else return []
   rest = (big_repair_percent - trials.size * trial_percent) * percent
-  trials + [fill(options[best], limits, rest)]
+  trials + [fill(options[best], goal, rest)]
 }
 
 // Fills the room that the required parts leave. Annealing seldom ends on the very best of many like
 // bundles, so the last tries go to swaps.
-fn fill(records: Records, limits: Limits, tries: Int) -> Kit {
+fn fill(records: Records, goal: Goal, tries: Int) -> Kit {
   swaps = tries / 8
-  annealed = heat_and_cool(records, limits, kits.safety_kit(records.parts), tries - swaps)
-  swap_bundles(records, limits, annealed, swaps)
+  annealed = heat_and_cool(records, goal, kits.safety_kit(records.parts), tries - swaps)
+  swap_bundles(records, goal, annealed, swaps)
 }
 
 // Adds a missed job's bundle, removes another if the van is then over a limit, and keeps only what
 // makes the kit better. There has to be a job.
-fn swap_bundles(records: Records, limits: Limits, start: Kit, tries: Int) -> Kit {
+fn swap_bundles(records: Records, goal: Goal, start: Kit, tries: Int) -> Kit {
   jobs = records.weeks.sum(week => week.jobs.size)
-  var van = Van(records, start), rng = random.new(1)
+  var van = goal.van(records, start), rng = random.new(1)
   var spare = van.spare_parts()
   for _ in 0..tries {
     before = van.score
@@ -103,11 +123,11 @@ fn swap_bundles(records: Records, limits: Limits, start: Kit, tries: Int) -> Kit
     if van.completes(job) { continue }
 
     van.add_bundle(job)
-    if not is_within(van.score, limits, 0) and rng.choice(spare) is some(part) {
+    if not goal.allows(van.score) and rng.choice(spare) is some(part) {
       if van.can_spare(part) { van.remove_bundle(part) }
     }
 
-    if is_within(van.score, limits, 0) and is_better(van.score, before) {
+    if goal.allows(van.score) and is_better(van.score, before) {
       van.keep()
       spare = van.spare_parts()
     } else {
@@ -118,7 +138,7 @@ fn swap_bundles(records: Records, limits: Limits, start: Kit, tries: Int) -> Kit
   van.kit()
 }
 
-fn heat_and_cool(records: Records, limits: Limits, start: Kit, tries: Int) -> Kit {
+fn heat_and_cool(records: Records, goal: Goal, start: Kit, tries: Int) -> Kit {
   // No round's work is thrown away: each starts from the last one's kit, and the last gives the
   // answer.
   claim before anneal(_, _, from, _, _, _) {
@@ -129,30 +149,31 @@ fn heat_and_cool(records: Records, limits: Limits, start: Kit, tries: Int) -> Ki
 
   // One bundle can win a job in every week, so it takes a hot round to trade the big ones.
   hot = warm + F64(records.weeks.size) / 4.0
-  rough = anneal(records, limits, start, tries / 3, hot, warm)
-  anneal(records, limits, rough, tries - tries / 3, warm, cold)
+  rough = anneal(records, goal, start, tries / 3, hot, warm)
+  anneal(records, goal, rough, tries - tries / 3, warm, cold)
 }
 
 fn anneal(
   records: Records,
-  limits: Limits,
+  goal: Goal,
   start: Kit,
   tries: Int,
   first_temperature: F64,
   last_temperature: F64,
 ) -> Kit {
   jobs = records.jobs()
-  var van = Van(records, start), rng = random.new(1)
+  var van = goal.van(records, start), rng = random.new(1)
   var best = van.kit(), best_score = van.score
-  var weight = Price(limits.weight.units, jobs.size, tries)
-  var value = Price(limits.value.units, jobs.size, tries)
+  var weight = Price(goal.limits.weight.units, jobs.size, tries)
+  var value = Price(goal.limits.value.units, jobs.size, tries)
+  var spend = goal.max_spend().map(most => Price(most, jobs.size, tries))
   if jobs.is_empty() { return best }
 
   for done in 0..tries {
     before = van.score
     change_a_bundle(edit van, jobs, edit rng)
     after = van.score
-    if is_within(after, limits, 0) and is_better(after, best_score) {
+    if goal.allows(after) and is_better(after, best_score) {
       best = van.kit()
       best_score = after
     }
@@ -160,14 +181,15 @@ fn anneal(
     gain = F64(after.completed - before.completed)
       - weight.per_unit * F64(after.grams - before.grams)
       - value.per_unit * F64(after.cents - before.cents)
+      - (spend?.per_unit else 0.0) * F64(after.spent - before.spent)
     progress = F64(done) / F64(tries)
     temperature = first_temperature * (last_temperature / first_temperature).pow(progress)
-    is_kept =
-      is_within(after, limits, overload_percent) and rng.float() < (gain / temperature).exp()
+    is_kept = goal.allows(after, overload_percent) and rng.float() < (gain / temperature).exp()
     if is_kept { van.keep() } else { van.undo() }
 
     weight.adjust(van.score.grams)
     value.adjust(van.score.cents)
+    if edit spend is some(price) { price.adjust(van.score.spent) }
   }
 
   best

@@ -48,8 +48,8 @@ pub type Van {
 }
 
 // Loads the kit, apart from the units that no completed job uses.
-pub fn Van.new(records: Records, kit: Kit) -> Van {
-  loaded_van(records, kit, List.filled(kit.size, 0), false)
+pub fn Van.new(records: Records, kit: Kit, held: Kit? = none) -> Van {
+  loaded_van(records, kit, held else List.filled(kit.size, 0), false)
 }
 
 // The same, but a unit that the real van holds is only unloaded when that's asked for.
