@@ -1,7 +1,17 @@
 // Leaves aboard as much of a real van's stock as it can, around the parts that the jobs need.
+//
+// It puts the smallest units back first, and then tries a few random changes at a time, judging
+// each kit by the whole order of preference.
+import random
 import ./kits { Kit, Limits, Refit }
 import ./records { Records }
 import ./van { Score, Van }
+
+// How many blends of weight and value are tried as a unit's size, besides weight alone.
+const blends = 8
+
+// The most changes that one try begins with, and the most parts that it then unloads to make room.
+const most_changes = 4
 
 // More jobs come first, then less spend, fewer units loaded and unloaded, less value and less
 // weight.
@@ -9,12 +19,34 @@ pub fn rank(score: Score) -> (Int, Int, i128, Int, Int) {
   (-score.completed, score.spent, score.moved, score.cents, score.grams)
 }
 
-// `start` has to be within the limits. The result ranks no worse, and one more unit of the van's
-// stock would break a limit or lose jobs.
-pub fn keep_most(records: Records, limits: Limits, refit: Refit, start: Kit) -> Kit {
-  var van = Van.keeping(records, start, refit.stock)
-  put_back(edit van, records, limits, List.filled_by(start.size, part => Size(part)))
-  van.kit()
+// `start` has to be within all three limits. The result ranks no worse, and one more unit of the
+// van's stock would break a limit or lose jobs.
+pub fn keep_most(records: Records, limits: Limits, refit: Refit, start: Kit, tries: Int) -> Kit {
+  packed = pack(records, limits, refit, start)
+  pack(records, limits, refit, rearrange(records, limits, refit, packed, tries))
+}
+
+// Fills the room that `kit` leaves, or all that its jobs leave, whichever turns out better.
+fn pack(records: Records, limits: Limits, refit: Refit, kit: Kit) -> Kit {
+  in_use = Van.keeping(records, Van(records, kit).kit(), refit.stock)
+  unloaded = in_use.unloaded_parts()
+  var best = Van.keeping(records, kit, refit.stock)
+  put_back(edit best, records, limits, List.filled_by(kit.size, part => Size(part)))
+
+  for blend in 0..=blends {
+    per_gram = F64(blends - blend) / (F64(limits.weight.units - in_use.score.grams) + 1.0)
+    per_cent = F64(blend) / (F64(limits.value.units - in_use.score.cents) + 1.0)
+    smallest_first = unloaded.sorted_by(part => {
+      (grams, cents) = (records.parts[part].weight.units, records.parts[part].value.units)
+      (per_gram * F64(grams) + per_cent * F64(cents), cents, grams)
+    })
+
+    var van = copy in_use
+    put_back(edit van, records, limits, smallest_first)
+    if rank(van.score) < rank(best.score) { best = van }
+  }
+
+  best.kit()
 }
 
 // Puts back all that fits and loses no jobs, going through the parts in this order.
@@ -55,4 +87,109 @@ fn units_that_fit(van: Van, records: Records, limits: Limits, part: Size) -> Int
   }
 
   units
+}
+
+// What could be changed in a kit.
+type Choices { missed_jobs: List<Size>, unloaded_parts: List<Size>, spare_parts: List<Size> }
+
+fn Choices.new(van: Van) -> Choices {
+  Choices {
+    missed_jobs: van.missed_jobs(),
+    unloaded_parts: van.unloaded_parts(),
+    spare_parts: van.spare_parts(),
+  }
+}
+
+// About how many ways there are to trade one thing for another.
+fn Choices.trades(self) -> Int {
+  (@missed_jobs.size + @unloaded_parts.size + 1) * (@spare_parts.size + 1)
+}
+
+// Keeps each try that makes the kit better. Once every trade has had a few chances, which only
+// happens in a small depot, it keeps a worse one and goes on from there.
+fn rearrange(records: Records, limits: Limits, refit: Refit, start: Kit, tries: Int) -> Kit {
+  var van = Van.keeping(records, start, refit.stock), rng = random.new(1)
+  var best = van.kit(), best_score = van.score
+  var choices = Choices(van), failures = 0
+  for _ in 0..tries {
+    before = van.score
+    is_stuck = failures > 4 * choices.trades()
+    change_a_few(edit van, choices, edit rng, is_stuck)
+    make_room(edit van, records, limits, refit, choices, edit rng)
+    if not fits(van.score, limits, refit) or not (is_stuck or rank(van.score) < rank(before)) {
+      van.undo()
+      failures += 1
+      continue
+    }
+
+    van.keep()
+    choices = Choices(van)
+    failures = 0
+    if rank(van.score) < rank(best_score) {
+      best = van.kit()
+      best_score = van.score
+    }
+  }
+
+  best
+}
+
+fn fits(score: Score, limits: Limits, refit: Refit) -> Bool {
+  score.grams <= limits.weight.units
+    and score.cents <= limits.value.units
+    and (refit.max_spend is not some(most) or score.spent <= most.units)
+}
+
+fn change_a_few(edit van: Van, choices: Choices, edit rng: random.Rng, is_stuck: Bool) {
+  changes = if is_stuck { 2 * most_changes } else { 1 + rng.below(1 + rng.below(most_changes)) }
+  for _ in 0..changes {
+    match rng.below(3) {
+      0 => if rng.choice(choices.missed_jobs) is some(job) and not van.completes(job) {
+        van.add_bundle(job)
+      }
+      1 => if rng.choice(choices.unloaded_parts) is some(part) and van.unloaded(part) > 0 {
+        van.add_units(part, some_of(van.unloaded(part), edit rng))
+      }
+      else => if rng.choice(choices.spare_parts) is some(part) and van.can_spare(part) {
+        van.add_units(part, -some_of(van.spare_units(part), edit rng))
+      }
+    }
+  }
+}
+
+// From 1 to `most`, with small numbers the likeliest however large `most` is.
+fn some_of(most: Int, edit rng: random.Rng) -> Int {
+  var reach = 1
+  while reach < most and rng.below(3) > 0 {
+    reach = if reach > most / 4 { most } else { reach * 4 }
+  }
+
+  1 + rng.below(reach)
+}
+
+// Unloads from a few parts at random, until the van is within its limits.
+fn make_room(
+  edit van: Van,
+  records: Records,
+  limits: Limits,
+  refit: Refit,
+  choices: Choices,
+  edit rng: random.Rng,
+) {
+  for _ in 0..most_changes {
+    if fits(van.score, limits, refit) { return }
+
+    part = rng.choice(choices.spare_parts) else return
+    if not van.can_spare(part) { continue }
+
+    enough = max(
+      units_to_shed(van.score.grams - limits.weight.units, records.parts[part].weight.units),
+      units_to_shed(van.score.cents - limits.value.units, records.parts[part].value.units),
+    )
+    van.add_units(part, -min(enough, van.spare_units(part)))
+  }
+}
+
+fn units_to_shed(excess: Int, per_unit: Int) -> Int {
+  if excess > 0 and per_unit > 0 { excess.ceil_div(per_unit) } else { 1 }
 }

@@ -1,6 +1,6 @@
 import ./records { Job, Money, Part }
 import ./replay { replay }
-import ./samples { depot, room_for }
+import ./samples { Few, SmallDepot, Spare, depot, room_for }
 
 fn refitted(records: Records, room: u8, refit: Refit) -> Kit {
   improve(records, room_for(room), refit, kits.safety_kit(records.parts), 5000)
@@ -36,4 +36,69 @@ test "a common repair that takes most of the budget is bought" {
   refit = Refit { stock: kits.safety_kit(records.parts), max_spend: 1000 }
   kit = improve(records, Limits { weight: 999, value: 9999 }, refit, refit.stock, 20_000)
   expect kit[0] == 1 and replay(kit, records.weeks).count(is_done => is_done) == 28
+}
+
+// A generated van for a small depot. Its budget, if it has one, covers the missing safety items.
+data SmallVan { stock: [Few; 4], spare_spend: Spare? }
+
+fn SmallVan.refit(self, parts: [Part]) -> Refit {
+  stock: Kit = List.filled_by(4, part => @stock[part])
+  safety = kits.spend(parts, stock, kits.safety_kit(parts))
+  Refit { stock, max_spend: @spare_spend.map(cents => Money.units(safety.units + cents)) }
+}
+
+// The jobs missed, the spend, the units moved, the cents and the grams, so a better kit has a lower
+// rank. It's none if the kit breaks a rule.
+fn rank(kit: Kit, records: Records, limits: Limits, refit: Refit) -> (Int, Int, Int, Int, Int)? {
+  load = kits.inspect(records.parts, kit, limits) catch _ { return none }
+  var spent = 0, moved = 0
+  for at, part in records.parts {
+    change = kit[at] - refit.stock[at]
+    moved += change.abs()
+    if change > 0 { spent += change * part.value.units }
+  }
+
+  if refit.max_spend is some(most) and spent > most.units { return none }
+  missed = replay(kit, records.weeks).count(is_done => not is_done)
+  (missed, spent, moved, load.value.units, load.weight.units)
+}
+
+test "on a small depot, it finds as good a kit as trying every one" (
+  small: SmallDepot,
+  van: SmallVan,
+) {
+  records = small.records()
+  refit = van.refit(records.parts)
+  kit = improve(records, small.limits(), refit, kits.safety_kit(records.parts), 20_000)
+  ranks = samples.every_kit(records, refit.stock)
+    .filter_map(other => rank(other, records, small.limits(), refit))
+  expect rank(kit, records, small.limits(), refit)
+    == (ranks.min() else panic("the safety items fit"))
+}
+
+test "however few the tries, no unit is loaded or unloaded for nothing" (
+  small: SmallDepot,
+  van: SmallVan,
+  tries: u8,
+) {
+  records = small.records()
+  limits = small.limits()
+  refit = van.refit(records.parts)
+  fresh = search.improve(records, limits, kits.safety_kit(records.parts), 200)
+  kit = improve(records, limits, refit, fresh, tries)
+  found = rank(kit, records, limits, refit) else panic("the kit breaks a rule")
+  for other in [refit.stock, fresh] {
+    if rank(other, records, limits, refit) is some(known) { expect found <= known }
+  }
+
+  for at, part in records.parts {
+    var nearer = copy kit
+    if kit[at] < refit.stock[at] {
+      nearer[at] += 1
+      expect rank(nearer, records, limits, refit) is not some(kept) or kept.0 > found.0
+    } else if kit[at] > max(refit.stock[at], part.required) {
+      nearer[at] -= 1
+      expect replay(nearer, records.weeks) != replay(kit, records.weeks)
+    }
+  }
 }

@@ -1,6 +1,6 @@
 // Small depots for the tests.
 import time
-import ./kits { Limits }
+import ./kits { Kit, Limits }
 import ./records { Job, Kilograms, Money, Part, Quantity, Records, Week }
 
 // Each item of `units` is one unit of that part. Week 0 starts on Monday 2026-03-02.
@@ -77,4 +77,25 @@ pub fn SmallDepot.limits(self) -> Limits {
     weight: Kilograms.units(required.sum(part => part.grams) + @spare_grams),
     value: Money.units(required.sum(part => part.cents) + @spare_cents),
   }
+}
+
+// Every kit that has the safety items, up to as many of each part as any week asks for or `stock`
+// has.
+pub fn every_kit(records: Records, stock: Kit) -> List<Kit> {
+  var all: List<Kit> = [[]]
+  for at, part in records.parts {
+    var most = max(part.required, stock[at])
+    for week in records.weeks {
+      most = max(most, week.jobs.sum(job => job.needs.get(at) else 0))
+    }
+
+    var longer = List<Kit>()
+    for kit in all {
+      for count in part.required..=most { longer.push(kit + [count]) }
+    }
+
+    all = longer
+  }
+
+  all
 }

@@ -121,23 +121,8 @@ fn rank(kit: Kit, records: Records, limits: Limits) -> (Int, Int, Int) {
   (records.jobs().size - completed(kit, records), load.value.units, load.weight.units)
 }
 
-// Tries every kit, up to as many of each part as any week asks for.
 fn best_rank(records: Records, limits: Limits) -> (Int, Int, Int)? {
-  var all: List<Kit> = [[]]
-  for at, part in records.parts {
-    var most = part.required
-    for week in records.weeks {
-      most = max(most, week.jobs.sum(job => job.needs.get(at) else 0))
-    }
-
-    var longer = List<Kit>()
-    for kit in all {
-      for count in part.required..=most { longer.push(kit + [count]) }
-    }
-
-    all = longer
-  }
-
+  all = samples.every_kit(records, kits.safety_kit(records.parts))
   all.filter_map(kit => some(rank(kit, records, limits)) catch _ { none }).min()
 }
 

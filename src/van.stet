@@ -112,6 +112,16 @@ pub fn Van.can_spare(self, part: Size) -> Bool { @stock[part].count > @stock[par
 // How many of the real van's units of this part are left out.
 pub fn Van.unloaded(self, part: Size) -> Int { max(@stock[part].held - @stock[part].count, 0) }
 
+pub fn Van.spare_units(self, part: Size) -> Int { @stock[part].count - @stock[part].required }
+
+pub fn Van.missed_jobs(self) -> List<Size> {
+  List.filled_by(@visits.size, job => Size(job)).filter(job => not @completes(job))
+}
+
+pub fn Van.unloaded_parts(self) -> List<Size> {
+  List.filled_by(@stock.size, part => Size(part)).filter(part => @unloaded(part) > 0)
+}
+
 pub fn Van.spare_parts(self) -> List<Size> {
   List.filled_by(@stock.size, part => Size(part)).filter(part => @can_spare(part))
 }
@@ -137,7 +147,10 @@ pub fn Van.remove_bundle(edit self, part: Size) {
   @settle()
 }
 
+// A negative number unloads them.
 pub fn Van.add_units(edit self, part: Size, units: Int) {
+  require units >= -@spare_units(part)
+
   @change_count(part, @stock[part].count + units)
   @settle()
 }
