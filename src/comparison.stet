@@ -14,7 +14,8 @@ import ./search
 // `completed` has an item for each recorded job.
 pub data Outcome { kit: Kit, load: Load, completed: List<Bool> }
 
-pub data Comparison { baseline: Outcome, chosen: Outcome }
+// `work` is that of the search without a real van.
+pub data Comparison { baseline: Outcome, chosen: Outcome, work: Int }
 
 pub type Failure =
   | safety_items_refused(Refusal)
@@ -64,12 +65,12 @@ pub fn compare(records: Records, limits: Limits, tries: Count) -> Comparison {
 
   // The search's kit is the new one, unless it breaks a rule or completes fewer jobs.
   claim if succeeds {
-    last search.improve returned proposal
+    last search.improve returned found
       and result.chosen.kit
-        == if is_allowed(records.parts, proposal, limits)
-            and replay(proposal, records.weeks).count(is_done => is_done)
+        == if is_allowed(records.parts, found.kit, limits)
+            and replay(found.kit, records.weeks).count(is_done => is_done)
               >= result.baseline.completed.count(is_done => is_done) {
-                proposal
+                found.kit
               } else {
                 result.baseline.kit
               }
@@ -104,8 +105,8 @@ pub fn compare(records: Records, limits: Limits, tries: Count) -> Comparison {
   }
 
   baseline = Outcome { kit, load, completed: checked_replay(records, kit) }
-  chosen = choose(records, limits, baseline, search.improve(records, limits, kit, tries))
-  Comparison { baseline, chosen }
+  found = search.improve(records, limits, kit, tries)
+  Comparison { baseline, chosen: choose(records, limits, baseline, found.kit), work: found.work }
 }
 
 fn check_safety_items_fit(records: Records, limits: Limits) {
@@ -144,10 +145,10 @@ pub fn compare_with_van(
   }
 
   claim if succeeds {
-    last compare returned fresh
-      and if is_affordable(records.parts, refit, fresh.chosen.kit) {
+    last compare returned plain
+      and if is_affordable(records.parts, refit, plain.chosen.kit) {
         result.chosen.completed.count(is_done => is_done)
-          >= fresh.chosen.completed.count(is_done => is_done)
+          >= plain.chosen.completed.count(is_done => is_done)
       }
   }
 
@@ -167,10 +168,15 @@ pub fn compare_with_van(
     fail Failure.safety_items_unaffordable(kits.spend(records.parts, refit.stock, safety))
   }
 
-  fresh = compare(records, limits, tries).chosen.kit
+  plain = compare(records, limits, tries)
+  fresh = search.Found { kit: plain.chosen.kit, work: plain.work }
   proposal = refitting.improve(records, limits, refit, fresh, tries)
-  kit = choose_refit(records, limits, refit, fresh, proposal)
-  Comparison { baseline: outcome_of(records, refit.stock), chosen: outcome_of(records, kit) }
+  kit = choose_refit(records, limits, refit, fresh.kit, proposal)
+  Comparison {
+    ..plain,
+    baseline: outcome_of(records, refit.stock),
+    chosen: outcome_of(records, kit),
+  }
 }
 
 // The proposal is taken unless it breaks a rule, or a kit that breaks none completes more jobs.

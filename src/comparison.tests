@@ -16,7 +16,7 @@ test "a safety item keeps its place, though a job could use the room" {
 test "the search's kit is never turned down" (small: SmallDepot, tries: u8) {
   both = compare(small.records(), small.limits(), tries)
   expect both.chosen.kit
-    == search.improve(small.records(), small.limits(), both.baseline.kit, tries)
+    == search.improve(small.records(), small.limits(), both.baseline.kit, tries).kit
 }
 
 test "a proposal that's worse or too heavy leaves the old kit in place" {

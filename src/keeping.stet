@@ -21,9 +21,16 @@ pub fn rank(score: Score) -> (Int, Int, i128, Int, Int) {
 
 // `start` has to be within all three limits. The result ranks no worse, and one more unit of the
 // van's stock would break a limit or lose jobs.
-pub fn keep_most(records: Records, limits: Limits, refit: Refit, start: Kit, tries: Int) -> Kit {
+pub fn keep_most(
+  records: Records,
+  limits: Limits,
+  refit: Refit,
+  start: Kit,
+  tries: Int,
+  pace: Int,
+) -> Kit {
   packed = pack(records, limits, refit, start)
-  pack(records, limits, refit, rearrange(records, limits, refit, packed, tries))
+  pack(records, limits, refit, rearrange(records, limits, refit, packed, tries, pace))
 }
 
 // Fills the room that `kit` leaves, or all that its jobs leave, whichever turns out better.
@@ -107,11 +114,20 @@ fn Choices.trades(self) -> Int {
 
 // Keeps each try that makes the kit better. Once every trade has had a few chances, which only
 // happens in a small depot, it keeps a worse one and goes on from there.
-fn rearrange(records: Records, limits: Limits, refit: Refit, start: Kit, tries: Int) -> Kit {
+fn rearrange(
+  records: Records,
+  limits: Limits,
+  refit: Refit,
+  start: Kit,
+  tries: Int,
+  pace: Int,
+) -> Kit {
   var van = Van.keeping(records, start, refit.stock), rng = random.new(1)
   var best = van.kit(), best_score = van.score
   var choices = Choices(van), failures = 0
-  for _ in 0..tries {
+  for done in 0..tries {
+    if van.is_behind(done, pace) { continue }
+
     before = van.score
     is_stuck = failures > 4 * choices.trades()
     change_a_few(edit van, choices, edit rng, is_stuck)

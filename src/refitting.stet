@@ -3,16 +3,32 @@ import ./big_repairs
 import ./keeping
 import ./kits { Kit, Limits, Refit }
 import ./records { Count, Records }
-import ./search
+import ./search { Found }
 import ./van { Van }
 
-// `fresh` is the kit that was chosen without regard to the van. The safety items have to be within
+// A try here can take far longer than one in the search without a van, as when a small budget
+// leaves every week short. So on average it may only do this share of the work that one of those
+// did.
+const pace_percent = 60
+
+// Beside the rest of a run, this much work for each try takes next to no time.
+const least_pace = 60
+
+// `fresh` is what was found without regard to the van. The safety items have to be within
 // all three limits. The same arguments always give the same kit.
-pub fn improve(records: Records, limits: Limits, refit: Refit, fresh: Kit, tries: Count) -> Kit {
+pub fn improve(records: Records, limits: Limits, refit: Refit, fresh: Found, tries: Count) -> Kit {
+  pace = max(fresh.work / max(tries, 1) * pace_percent / 100, least_pace)
   possible = big_repairs.jobs_that_fit(records, limits, refit)
-  start = best_start(possible, limits, refit, fresh)
-  found = search.improve(possible, limits, start, tries, refit)
-  keeping.keep_most(possible, limits, refit, best_of([start, found], possible, refit), tries / 2)
+  start = best_start(possible, limits, refit, fresh.kit)
+  found = search.improve(possible, limits, start, tries, refit, pace).kit
+  keeping.keep_most(
+    possible,
+    limits,
+    refit,
+    best_of([start, found], possible, refit),
+    tries / 2,
+    pace,
+  )
 }
 
 // The best kit that's at hand, and within all three limits.

@@ -2,8 +2,11 @@ import ./records { Job, Money, Part }
 import ./replay { replay }
 import ./samples { Few, SmallDepot, Spare, depot, room_for }
 
+// With this much work behind it, no try is skipped.
+fn ample(kit: Kit) -> Found { Found { kit, work: 1_000_000_000 } }
+
 fn refitted(records: Records, room: u8, refit: Refit) -> Kit {
-  improve(records, room_for(room), refit, kits.safety_kit(records.parts), 5000)
+  improve(records, room_for(room), refit, ample(kits.safety_kit(records.parts)), 5000)
 }
 
 test "a small budget finishes the bundle that's nearly aboard" {
@@ -20,8 +23,10 @@ test "of two kits that complete as many jobs, the one that costs less to load is
 test "the fresh kit is the start if it can be afforded, and the van's stock if it can't" {
   fresh: Kit = [0, 1, 0, 0, 0, 0]
   stock: Kit = [1, 0, 0, 0, 0, 0]
-  expect improve(depot("a|b|b"), room_for(1), Refit { stock, max_spend: 1 }, fresh, 0) == fresh
-  expect improve(depot("a|b|b"), room_for(1), Refit { stock, max_spend: 0.99 }, fresh, 0) == stock
+  expect improve(depot("a|b|b"), room_for(1), Refit { stock, max_spend: 1 }, ample(fresh), 0)
+    == fresh
+  expect improve(depot("a|b|b"), room_for(1), Refit { stock, max_spend: 0.99 }, ample(fresh), 0)
+    == stock
 }
 
 test "a common repair that takes most of the budget is bought" {
@@ -34,7 +39,7 @@ test "a common repair that takes most of the budget is bought" {
   }
 
   refit = Refit { stock: kits.safety_kit(records.parts), max_spend: 1000 }
-  kit = improve(records, Limits { weight: 999, value: 9999 }, refit, refit.stock, 20_000)
+  kit = improve(records, Limits { weight: 999, value: 9999 }, refit, ample(refit.stock), 20_000)
   expect kit[0] == 1 and replay(kit, records.weeks).count(is_done => is_done) == 28
 }
 
@@ -69,7 +74,7 @@ test "on a small depot, it finds as good a kit as trying every one" (
 ) {
   records = small.records()
   refit = van.refit(records.parts)
-  kit = improve(records, small.limits(), refit, kits.safety_kit(records.parts), 20_000)
+  kit = improve(records, small.limits(), refit, ample(kits.safety_kit(records.parts)), 20_000)
   ranks = samples.every_kit(records, refit.stock)
     .filter_map(other => rank(other, records, small.limits(), refit))
   expect rank(kit, records, small.limits(), refit)
@@ -87,7 +92,7 @@ test "however few the tries, no unit is loaded or unloaded for nothing" (
   fresh = search.improve(records, limits, kits.safety_kit(records.parts), 200)
   kit = improve(records, limits, refit, fresh, tries)
   found = rank(kit, records, limits, refit) else panic("the kit breaks a rule")
-  for other in [refit.stock, fresh] {
+  for other in [refit.stock, fresh.kit] {
     if rank(other, records, limits, refit) is some(known) { expect found <= known }
   }
 

@@ -6,6 +6,8 @@
 //
 // A price misjudges a bundle that takes up much of the van, and once such a bundle is out there's
 // no room to put it back. So the search is run again with the best of the big repairs required.
+//
+// For a real van with a spend limit, the spend has a price too, and a repair may be big for that.
 import random
 import ./big_repairs
 import ./kits { Kit, Limits, Refit }
@@ -49,14 +51,18 @@ fn Price.adjust(edit self, load: Int) {
   @per_unit = changed.clamp(@lowest, @highest)
 }
 
-// What a kit has to stay within. `refit` is the real van that it's for, if there is one.
-data Goal { limits: Limits, refit: Refit? }
+// `work` is a measure of the time that the search took, which is the same on every run.
+pub data Found { kit: Kit, work: Int }
 
-fn Goal.van(self, records: Records, kit: Kit) -> Van { Van(records, kit, @refit?.stock) }
+// `refit` is the real van that the kit is for, if there is one, and `pace` is the most work that
+// its tries may take on average.
+type Search { limits: Limits, refit: Refit?, pace: Int?, work: Int = 0 }
 
-fn Goal.max_spend(self) -> Int? { @refit?.max_spend?.units }
+fn Search.van(self, records: Records, kit: Kit) -> Van { Van(records, kit, @refit?.stock) }
 
-fn Goal.allows(self, score: Score, extra_percent: Int = 0) -> Bool {
+fn Search.max_spend(self) -> Int? { @refit?.max_spend?.units }
+
+fn Search.allows(self, score: Score, extra_percent: Int = 0) -> Bool {
   is_within(score.grams, @limits.weight.units, extra_percent)
     and is_within(score.cents, @limits.value.units, extra_percent)
     and (@max_spend() is not some(most) or is_within(score.spent, most, extra_percent))
@@ -79,55 +85,58 @@ pub fn improve(
   start: Kit,
   tries: Count,
   refit: Refit? = none,
-) -> Kit {
-  goal = Goal { limits, refit }
-  var best = goal.van(records, heat_and_cool(records, goal, start, tries))
-  for kit in with_big_repairs(records, goal, tries) {
-    van = goal.van(records, kit)
+  pace: Int? = none,
+) -> Found {
+  var search = Search { limits, refit, pace }
+  var best = search.van(records, heat_and_cool(records, edit search, start, tries))
+  for kit in with_big_repairs(records, edit search, tries) {
+    van = search.van(records, kit)
     if is_better(van.score, best.score) { best = van }
   }
 
-  best.kit()
+  Found { kit: best.kit(), work: search.work }
 }
 
 // Gives each common, big repair a short trial, and the rest of the tries to the one that did best.
 // Returns the kit from each of those searches.
-fn with_big_repairs(records: Records, goal: Goal, tries: Count) -> List<Kit> {
+fn with_big_repairs(records: Records, edit search: Search, tries: Count) -> List<Kit> {
   percent = tries / 100
   if percent == 0 { return [] }
 
-  options = big_repairs.options(records, goal.limits, goal.refit)
-  trials = options.map(option => fill(option, goal, trial_percent * percent))
-  best = trials.find_max_by(kit => goal.van(records, kit).score.completed) else return []
+  options = big_repairs.options(records, search.limits, search.refit)
+  trials = options.map(option => fill(option, edit search, trial_percent * percent))
+  best = trials.find_max_by(kit => search.van(records, kit).score.completed) else return []
   rest = (big_repair_percent - trials.size * trial_percent) * percent
-  trials + [fill(options[best], goal, rest)]
+  trials + [fill(options[best], edit search, rest)]
 }
 
 // Fills the room that the required parts leave. Annealing seldom ends on the very best of many like
 // bundles, so the last tries go to swaps.
-fn fill(records: Records, goal: Goal, tries: Int) -> Kit {
+fn fill(records: Records, edit search: Search, tries: Int) -> Kit {
   swaps = tries / 8
-  annealed = heat_and_cool(records, goal, kits.safety_kit(records.parts), tries - swaps)
-  swap_bundles(records, goal, annealed, swaps)
+  annealed = heat_and_cool(records, edit search, kits.safety_kit(records.parts), tries - swaps)
+  swap_bundles(records, edit search, annealed, swaps)
 }
 
 // Adds a missed job's bundle, removes another if the van is then over a limit, and keeps only what
 // makes the kit better. There has to be a job.
-fn swap_bundles(records: Records, goal: Goal, start: Kit, tries: Int) -> Kit {
+fn swap_bundles(records: Records, edit search: Search, start: Kit, tries: Int) -> Kit {
   jobs = records.weeks.sum(week => week.jobs.size)
-  var van = goal.van(records, start), rng = random.new(1)
+  var van = search.van(records, start), rng = random.new(1)
   var spare = van.spare_parts()
-  for _ in 0..tries {
+  for done in 0..tries {
+    if van.is_behind(done, search.pace) { continue }
+
     before = van.score
     job = rng.below(jobs)
     if van.completes(job) { continue }
 
     van.add_bundle(job)
-    if not goal.allows(van.score) and rng.choice(spare) is some(part) {
+    if not search.allows(van.score) and rng.choice(spare) is some(part) {
       if van.can_spare(part) { van.remove_bundle(part) }
     }
 
-    if goal.allows(van.score) and is_better(van.score, before) {
+    if search.allows(van.score) and is_better(van.score, before) {
       van.keep()
       spare = van.spare_parts()
     } else {
@@ -135,10 +144,11 @@ fn swap_bundles(records: Records, goal: Goal, start: Kit, tries: Int) -> Kit {
     }
   }
 
+  search.work += van.work
   van.kit()
 }
 
-fn heat_and_cool(records: Records, goal: Goal, start: Kit, tries: Int) -> Kit {
+fn heat_and_cool(records: Records, edit search: Search, start: Kit, tries: Int) -> Kit {
   // No round's work is thrown away: each starts from the last one's kit, and the last gives the
   // answer.
   claim before anneal(_, _, from, _, _, _) {
@@ -149,49 +159,52 @@ fn heat_and_cool(records: Records, goal: Goal, start: Kit, tries: Int) -> Kit {
 
   // One bundle can win a job in every week, so it takes a hot round to trade the big ones.
   hot = warm + F64(records.weeks.size) / 4.0
-  rough = anneal(records, goal, start, tries / 3, hot, warm)
-  anneal(records, goal, rough, tries - tries / 3, warm, cold)
+  rough = anneal(records, edit search, start, tries / 3, hot, warm)
+  anneal(records, edit search, rough, tries - tries / 3, warm, cold)
 }
 
 fn anneal(
   records: Records,
-  goal: Goal,
+  edit search: Search,
   start: Kit,
   tries: Int,
   first_temperature: F64,
   last_temperature: F64,
 ) -> Kit {
   jobs = records.jobs()
-  var van = goal.van(records, start), rng = random.new(1)
+  var van = search.van(records, start), rng = random.new(1)
   var best = van.kit(), best_score = van.score
-  var weight = Price(goal.limits.weight.units, jobs.size, tries)
-  var value = Price(goal.limits.value.units, jobs.size, tries)
-  var spend = goal.max_spend().map(most => Price(most, jobs.size, tries))
+  var weight = Price(search.limits.weight.units, jobs.size, tries)
+  var value = Price(search.limits.value.units, jobs.size, tries)
+  var spend = search.max_spend().map(most => Price(most, jobs.size, tries))
   if jobs.is_empty() { return best }
 
   for done in 0..tries {
-    before = van.score
-    change_a_bundle(edit van, jobs, edit rng)
-    after = van.score
-    if goal.allows(after) and is_better(after, best_score) {
-      best = van.kit()
-      best_score = after
-    }
+    if not van.is_behind(done, search.pace) {
+      before = van.score
+      change_a_bundle(edit van, jobs, edit rng)
+      after = van.score
+      if search.allows(after) and is_better(after, best_score) {
+        best = van.kit()
+        best_score = after
+      }
 
-    gain = F64(after.completed - before.completed)
-      - weight.per_unit * F64(after.grams - before.grams)
-      - value.per_unit * F64(after.cents - before.cents)
-      - (spend?.per_unit else 0.0) * F64(after.spent - before.spent)
-    progress = F64(done) / F64(tries)
-    temperature = first_temperature * (last_temperature / first_temperature).pow(progress)
-    is_kept = goal.allows(after, overload_percent) and rng.float() < (gain / temperature).exp()
-    if is_kept { van.keep() } else { van.undo() }
+      gain = F64(after.completed - before.completed)
+        - weight.per_unit * F64(after.grams - before.grams)
+        - value.per_unit * F64(after.cents - before.cents)
+        - (spend?.per_unit else 0.0) * F64(after.spent - before.spent)
+      progress = F64(done) / F64(tries)
+      temperature = first_temperature * (last_temperature / first_temperature).pow(progress)
+      is_kept = search.allows(after, overload_percent) and rng.float() < (gain / temperature).exp()
+      if is_kept { van.keep() } else { van.undo() }
+    }
 
     weight.adjust(van.score.grams)
     value.adjust(van.score.cents)
     if edit spend is some(price) { price.adjust(van.score.spent) }
   }
 
+  search.work += van.work
   best
 }
 

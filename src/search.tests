@@ -10,21 +10,22 @@ fn completed(kit: Kit, records: Records) -> Int {
 }
 
 test "a bundle is found though none of its parts helps alone" {
-  expect improve(depot("abc|abc|abc|d|e"), room_for(3), nothing, 5000) == [1, 1, 1, 0, 0, 0]
+  expect improve(depot("abc|abc|abc|d|e"), room_for(3), nothing, 5000).kit == [1, 1, 1, 0, 0, 0]
 }
 
 test "a whole bundle is given up for a better one" {
-  expect improve(depot("abc|def|def"), room_for(3), [1, 1, 1, 0, 0, 0], 5000) == [0, 0, 0, 1, 1, 1]
+  expect improve(depot("abc|def|def"), room_for(3), [1, 1, 1, 0, 0, 0], 5000).kit
+    == [0, 0, 0, 1, 1, 1]
 }
 
 test "a part is left out if it would let one job starve two" {
-  expect improve(depot("abc a b"), room_for(3), [1, 1, 1, 0, 0, 0], 5000) == [1, 1, 0, 0, 0, 0]
+  expect improve(depot("abc a b"), room_for(3), [1, 1, 1, 0, 0, 0], 5000).kit == [1, 1, 0, 0, 0, 0]
 }
 
 test "of two kits that complete as many jobs, the cheaper is chosen" {
   var records = depot("a|b")
   records.parts[0].value = 2
-  expect improve(records, room_for(1), [1, 0, 0, 0, 0, 0], 5000) == [0, 1, 0, 0, 0, 0]
+  expect improve(records, room_for(1), [1, 0, 0, 0, 0, 0], 5000).kit == [0, 1, 0, 0, 0, 0]
 }
 
 test "of two kits with the same count and value, the lighter is chosen" {
@@ -33,27 +34,27 @@ test "of two kits with the same count and value, the lighter is chosen" {
   records.parts[heavier].weight = 2
   start[heavier] = 1
   expected[1 - heavier] = 1
-  expect improve(records, Limits { weight: 9, value: 1 }, start, 5000) == expected
+  expect improve(records, Limits { weight: 9, value: 1 }, start, 5000).kit == expected
 }
 
 test "a cheaper kit is chosen over a lighter one" {
   var records = depot("a|b")
   records.parts[0].value = 2
   records.parts[1].weight = 2
-  expect improve(records, room_for(2), [1, 0, 0, 0, 0, 0], 5000) == [0, 1, 0, 0, 0, 0]
+  expect improve(records, room_for(2), [1, 0, 0, 0, 0, 0], 5000).kit == [0, 1, 0, 0, 0, 0]
 }
 
 test "a common repair that can't fit doesn't crowd out the rare ones" {
   var records = depot("a b|".repeat(100) + "c d e f ".repeat(10))
   records.parts[0].weight = 40
   records.parts[1].weight = 40
-  expect completed(improve(records, room_for(70), nothing, 20_000), records) == 130
+  expect completed(improve(records, room_for(70), nothing, 20_000).kit, records) == 130
 }
 
 test "the best repair for its weight is given up when two others fill the van better" {
   var records = depot("a b c|".repeat(30) + "a|".repeat(20))
   for part, weight in [6, 5, 5] { records.parts[part].weight = Kilograms.units(1000 * weight) }
-  expect improve(records, room_for(10), [1, 0, 0, 0, 0, 0], 5000) == [0, 1, 1, 0, 0, 0]
+  expect improve(records, room_for(10), [1, 0, 0, 0, 0, 0], 5000).kit == [0, 1, 1, 0, 0, 0]
 }
 
 fn new_part(code: Str, weight: Weight, value: Value) -> Part {
@@ -111,7 +112,14 @@ test "a big repair that isn't worth its room is left out" {
 
 test "a big repair doesn't displace a kit that's just as good" {
   start: Kit = each([1, 0, 0, 0, 0, 0], [0, 1, 0, 0, 0, 0])
-  expect improve(depot("a b|a b"), room_for(1), start, 5000) == start
+  expect improve(depot("a b|a b"), room_for(1), start, 5000).kit == start
+}
+
+test "a search with a pace skips tries to keep to it" {
+  records = depot("ab bc a cd b de ef a|".repeat(50) + "a")
+  free = improve(records, room_for(9), nothing, 2000)
+  paced = improve(records, room_for(9), nothing, 2000, pace: 300)
+  expect free.work > 2000 * 1000 and 2000 * 250 < paced.work < 2000 * 300 * 160 / 100
 }
 
 // The jobs missed, the cents and the grams, so a better kit has a lower rank. This fails if the van
@@ -128,7 +136,7 @@ fn best_rank(records: Records, limits: Limits) -> (Int, Int, Int)? {
 
 test "on a small depot, it finds as good a kit as trying every one" (small: SmallDepot) {
   records = small.records()
-  kit = improve(records, small.limits(), kits.safety_kit(records.parts), 20_000)
+  kit = improve(records, small.limits(), kits.safety_kit(records.parts), 20_000).kit
   expect kits.inspect(records.parts, kit, small.limits()) succeeds
   expect rank(kit, records, small.limits()) == best_rank(records, small.limits())
 }
@@ -148,7 +156,7 @@ test "however few the tries, the kit is no worse than the start, and has no unit
     value: Money.units(load.value.units + small.spare_cents),
   }
 
-  kit = improve(records, limits, start, tries)
+  kit = improve(records, limits, start, tries).kit
   expect rank(kit, records, limits) <= rank(start, records, limits)
   for at, part in records.parts {
     if kit[at] == part.required { continue }

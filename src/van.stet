@@ -8,6 +8,10 @@
 import ./kits { Kit }
 import ./records { Job, Records }
 
+// About how long it takes to check a job, and to make a change at all, if looking at a use takes 1.
+const job_work = 4
+const change_work = 50
+
 // One part in one week: the jobs that ask for it, how many they ask for, and how many the completed
 // ones use.
 type Use { week: Size, jobs: List<Size> = [], wanted: Int = 0, used: Int = 0 }
@@ -37,6 +41,8 @@ pub data Score {
 
 pub type Van {
   pub readonly score: Score = Score {},
+  // The jobs and uses that changes have looked at, as a measure of time.
+  pub readonly work: Int = 0,
   stock: List<Stock>,
   keeps_held: Bool,
   visits: List<Visit> = [],
@@ -75,6 +81,7 @@ fn loaded_van(records: Records, kit: Kit, held: Kit, keeps_held: Bool) -> Van {
   for week in 0..van.weeks.size { van.replay_week(week) }
   for part in 0..kit.size { van.unload_unused(part) }
   van.keep()
+  van.work = 0
   van
 }
 
@@ -100,6 +107,12 @@ fn Van.add_week(edit self, jobs: [Job]) {
   }
 
   @weeks.push(Week { first_job, end_job: @visits.size, first_use, end_use: @uses.size })
+}
+
+// Whether the tries that are done have taken more than `pace` work each, so that the next has to be
+// skipped.
+pub fn Van.is_behind(self, tries_done: Int, pace: Int?) -> Bool {
+  pace is some(per_try) and @work > tries_done * per_try
 }
 
 pub fn Van.kit(self) -> Kit { @stock.map(stock => stock.count) }
@@ -196,16 +209,15 @@ fn Van.is_near_miss(self, job: Size) -> Bool {
 fn Van.change_count(edit self, part: Size, count: Int) {
   before = @stock[part].count
   @set_count(part, count)
+  @work += @stock[part].uses.size
   for at in @stock[part].uses {
     use = @uses[at]
     if @weeks[use.week].is_stale { continue }
 
-    matters = if count > before {
-      use.wanted > before and use.jobs.any(job => @is_near_miss(job))
-    } else {
-      use.used > count
-    }
+    may_gain = count > before and use.wanted > before
+    if may_gain { @work += job_work * use.jobs.size }
 
+    matters = if may_gain { use.jobs.any(job => @is_near_miss(job)) } else { use.used > count }
     if matters {
       @weeks[use.week].is_stale = true
       @stale_weeks.push(use.week)
@@ -214,6 +226,7 @@ fn Van.change_count(edit self, part: Size, count: Int) {
 }
 
 fn Van.settle(edit self) {
+  @work += change_work
   while @stale_weeks.pop() is some(week) { @replay_week(week) }
 
   // Only a part whose count changed, or that a lost job used, can have units to spare.
@@ -228,6 +241,7 @@ fn Van.settle(edit self) {
 fn Van.replay_week(edit self, at: Size) {
   @weeks[at].is_stale = false
   week = @weeks[at]
+  @work += job_work * (week.end_job - week.first_job)
   for edit use in @uses[week.first_use..week.end_use] { use.used = 0 }
   for job in week.first_job..week.end_job {
     edit visit = @visits[job]
@@ -254,6 +268,7 @@ fn Van.unload_unused(edit self, part: Size) {
   for use in @stock[part].uses {
     if needed == @stock[part].count { return }
     needed = max(needed, @uses[use].used)
+    @work += 1
   }
 
   if needed != @stock[part].count { @set_count(part, needed) }

@@ -51,6 +51,10 @@ def check(seed):
         return {part: rng.choice([1, 1, 2, 3]) for part in rng.sample(parts, rng.randint(1, 3))}
 
     weeks = [[draw_job() for _ in range(rng.randint(1, 5))] for _ in range(rng.randint(1, 4))]
+    if rng.random() < 0.5:  # A big job comes first, and would take what the small ones need.
+        for week in weeks:
+            week[1:] = [{part: 1} for part in rng.choices(list(week[0]), k=3)] + week[1:2]
+
     most = [
         max(required[part], stock[part], *(sum(job.get(part, 0) for job in week) for week in weeks))
         for part in parts
