@@ -8,7 +8,7 @@ import ./records { Records }
 import ./van { Score, Van }
 
 // How many blends of weight and value are tried as a unit's size, besides weight alone.
-const blends = 8
+const blends = 16
 
 // The most changes that one try begins with, and the most parts that it then unloads to make room.
 const most_changes = 4
@@ -40,9 +40,13 @@ fn pack(records: Records, limits: Limits, refit: Refit, kit: Kit) -> Kit {
   var best = Van.keeping(records, kit, refit.stock)
   put_back(edit best, records, limits, List.filled_by(kit.size, part => Size(part)))
 
+  // A size is a share of the room. Under a loose limit, that's all that the stock could take up.
+  load = kits.weigh(records.parts, refit.stock)
+  room_grams = min(limits.weight.units - in_use.score.grams, load.weight.units)
+  room_cents = min(limits.value.units - in_use.score.cents, load.value.units)
   for blend in 0..=blends {
-    per_gram = F64(blends - blend) / (F64(limits.weight.units - in_use.score.grams) + 1.0)
-    per_cent = F64(blend) / (F64(limits.value.units - in_use.score.cents) + 1.0)
+    per_gram = F64(blends - blend) / (F64(room_grams) + 1.0)
+    per_cent = F64(blend) / (F64(room_cents) + 1.0)
     smallest_first = unloaded.sorted_by(part => {
       (grams, cents) = (records.parts[part].weight.units, records.parts[part].value.units)
       (per_gram * F64(grams) + per_cent * F64(cents), cents, grams)
