@@ -1,22 +1,33 @@
 #!/usr/bin/env python3
-"""Runs $PROGRAM on ten years of jobs, and works its report out again from the CSV files alone."""
+"""Runs $PROGRAM on ten years of jobs, and works its report out again from the CSV files alone.
+
+Then it does the same for an overloaded van and a budget, which may take three times as long.
+"""
 import csv
 import datetime
 import os
+import resource
 import subprocess
 import sys
 from collections import Counter
 from decimal import Decimal
 
-MAX_WEIGHT, MAX_VALUE = 2000, 60000
+MAX_WEIGHT, MAX_VALUE, MAX_SPEND = 2000, 60000, 15000
 
 maker = os.path.join(os.path.dirname(__file__), "make_depot.py")
 subprocess.run([sys.executable, maker, "5000", "520", "40", "1"], check=True)
-limits = ["--max-weight", str(MAX_WEIGHT), "--max-value", str(MAX_VALUE)]
-report = subprocess.check_output([os.environ["PROGRAM"], "parts.csv", "jobs.csv", *limits], text=True)
-stock, dropped, totals, won, lost = (
-    [line.split() for line in section.splitlines()] for section in report.split("\n\n")
-)
+
+
+def run(*options):
+    """Returns the report's sections, as rows of words, and the processor time that it took."""
+    limits = ["--max-weight", str(MAX_WEIGHT), "--max-value", str(MAX_VALUE)]
+    start = resource.getrusage(resource.RUSAGE_CHILDREN).ru_utime
+    report = subprocess.check_output([os.environ["PROGRAM"], "parts.csv", "jobs.csv", *limits, *options], text=True)
+    seconds = resource.getrusage(resource.RUSAGE_CHILDREN).ru_utime - start
+    return [[line.split() for line in section.splitlines()] for section in report.split("\n\n")], seconds
+
+
+(stock, dropped, totals, won, lost), plain_seconds = run()
 
 parts = {row["part"]: row for row in csv.DictReader(open("parts.csv"))}
 jobs = {}
@@ -24,7 +35,7 @@ for row in csv.DictReader(open("jobs.csv")):
     jobs.setdefault((row["date"], row["job"]), Counter())[row["part"]] += int(row["quantity"])
 
 
-def completed_by(kit, totals_row):
+def completed_by(kit, totals_row, is_allowed=True):
     completed, week = set(), None
     for (date, job), needs in sorted(jobs.items(), key=lambda item: item[0][0]):
         if week != (week := datetime.date.fromisoformat(date).isocalendar()[:2]):
@@ -35,8 +46,8 @@ def completed_by(kit, totals_row):
 
     weight = sum(Decimal(parts[part]["weight_kg"]) * units for part, units in kit.items())
     value = sum(Decimal(parts[part]["value"]) * units for part, units in kit.items())
-    assert weight <= MAX_WEIGHT and value <= MAX_VALUE
-    assert all(kit[part] >= int(row["required"]) for part, row in parts.items())
+    is_safe = all(kit[part] >= int(row["required"]) for part, row in parts.items())
+    assert (weight <= MAX_WEIGHT and value <= MAX_VALUE and is_safe) == is_allowed
     assert totals_row[2:] == [str(len(completed)), "of", str(len(jobs)), str(weight), str(value)]
     return completed
 
@@ -49,3 +60,22 @@ assert sorted(row[0] for row in lost[2:]) == sorted(old - new)
 
 # The search more than doubles the old kit's count here, so this notices if it gets much weaker.
 assert len(new) >= 2 * len(old) > 0, (len(old), len(new))
+
+van = old_kit + Counter(list(parts)[::10])
+with open("van.csv", "w") as file:
+    csv.writer(file).writerows([("part", "quantity"), *van.items()])
+
+(stock, load, unload, [spend], totals, won, lost), van_seconds = run(
+    "--van", "van.csv", "--max-spend", str(MAX_SPEND), "--save", "van.csv"
+)
+kit, loaded, unloaded = (Counter({row[0]: int(row[1]) for row in rows[2:]}) for rows in (stock, load, unload))
+assert (loaded, unloaded) == (kit - van, van - kit)
+assert all(Decimal(row[2]) == Decimal(parts[row[0]]["value"]) * int(row[1]) for row in load[2:] + unload[2:])
+assert Decimal(spend[1]) == sum(Decimal(row[2]) for row in load[2:]) <= MAX_SPEND
+assert {row["part"]: int(row["quantity"]) for row in csv.DictReader(open("van.csv"))} == kit
+
+before, after = completed_by(van, totals[1], is_allowed=False), completed_by(kit, totals[2])
+assert sorted(row[0] for row in won[2:]) == sorted(after - before)
+assert sorted(row[0] for row in lost[2:]) == sorted(before - after)
+print(f"The van goes from {len(before)} jobs to {len(after)}, in {van_seconds:.0f} s against {plain_seconds:.0f} s.")
+assert len(after) >= 1.5 * len(before) and van_seconds <= 3 * plain_seconds
