@@ -162,6 +162,11 @@ pub fn compare_with_van(
     cost.units == cents_spent(records.parts, refit.stock, kits.required_counts(records.parts))
   }
 
+  claim if fails Failure.safety_items_unaffordable(_) {
+    every kit: Kit { not is_permitted(kit, records, limits, refit) }
+  }
+
+  proof kits.safety_kit_costs_least(records.parts, limits, refit.stock)
   check_safety_items_fit(records, limits)
   safety = kits.safety_kit(records.parts)
   if not refit.can_afford(records.parts, safety) {
@@ -169,6 +174,7 @@ pub fn compare_with_van(
   }
 
   plain = compare(records, limits, tries)
+  proof kits.keeping_costs_nothing(records.parts, refit.stock, records.parts.size)
   fresh = search.Found { kit: plain.chosen.kit, work: plain.work }
   proposal = refitting.improve(records, limits, refit, fresh, tries)
   kit = choose_refit(records, limits, refit, fresh.kit, proposal)
@@ -179,8 +185,27 @@ pub fn compare_with_van(
   }
 }
 
+spec fn is_permitted(kit: [Count], records: Records, limits: Limits, refit: Refit) -> Bool {
+  is_allowed(records.parts, kit, limits) and is_affordable(records.parts, refit, kit)
+}
+
+fn does_as_well(kit: Kit, other: Kit, records: Records) -> Bool {
+  count_completed(replay(kit, records.weeks)) >= count_completed(replay(other, records.weeks))
+}
+
 // The proposal is taken unless it breaks a rule, or a kit that breaks none completes more jobs.
 fn choose_refit(records: Records, limits: Limits, refit: Refit, fresh: Kit, proposal: Kit) -> Kit {
+  proved require is_permitted(kits.required_counts(records.parts), records, limits, refit)
+  claim is_permitted(result, records, limits, refit)
+  claim if is_permitted(refit.stock, records, limits, refit) {
+    does_as_well(result, refit.stock, records)
+  }
+
+  claim if is_permitted(fresh, records, limits, refit) { does_as_well(result, fresh, records) }
+  claim if is_permitted(proposal, records, limits, refit) {
+    result == proposal or not does_as_well(proposal, result, records)
+  }
+
   var best = kits.safety_kit(records.parts)
   best = prefer(records, limits, refit, fresh, best)
   best = prefer(records, limits, refit, refit.stock, best)
@@ -189,10 +214,11 @@ fn choose_refit(records: Records, limits: Limits, refit: Refit, fresh: Kit, prop
 
 fn prefer(records: Records, limits: Limits, refit: Refit, kit: Kit, fallback: Kit) -> Kit {
   _ = kits.inspect(records.parts, kit, limits) catch _ { return fallback }
-  if not refit.can_afford(records.parts, kit) { return fallback }
-
-  completed = count_completed(replay(kit, records.weeks))
-  if completed < count_completed(replay(fallback, records.weeks)) { fallback } else { kit }
+  if refit.can_afford(records.parts, kit) and does_as_well(kit, fallback, records) {
+    kit
+  } else {
+    fallback
+  }
 }
 
 fn outcome_of(records: Records, kit: Kit) -> Outcome {

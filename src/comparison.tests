@@ -1,4 +1,5 @@
-import ./samples { SmallDepot, depot, room_for }
+import ./records { Money }
+import ./samples { Few, SmallDepot, Spare, depot, room_for }
 
 test "whole repairs beat popular parts" {
   both = compare(depot("abc|abd|abe|f"), room_for(2), 5000)
@@ -72,4 +73,20 @@ test "a proposal that's worse, too heavy or too costly gives way to the van or t
   expect choose_refit(records, room_for(1), no_spend, fresh, proposal) == stock
   expect choose_refit(records, room_for(1), no_spend, fresh, as_good) == stock
   expect choose_refit(records, room_for(1), Refit { stock }, fresh, as_good) == as_good
+}
+
+test "the search's kit for a real van is never turned down" (
+  small: SmallDepot,
+  held: [Few; 4],
+  spare: Spare,
+  tries: u8,
+) {
+  records = small.records()
+  stock: Kit = List.filled_by(4, part => held[part])
+  safety = kits.spend(records.parts, stock, kits.safety_kit(records.parts))
+  refit = Refit { stock, max_spend: Money.units(safety.units + spare) }
+  plain = compare(records, small.limits(), tries)
+  fresh = search.Found { kit: plain.chosen.kit, work: plain.work }
+  expect compare_with_van(records, small.limits(), refit, tries).chosen.kit
+    == refitting.improve(records, small.limits(), refit, fresh, tries)
 }

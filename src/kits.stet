@@ -176,6 +176,29 @@ pub proof fn safety_kit_is_least(parts: [Part], limits: Limits) {
   }
 }
 
+// No kit that the van may carry costs less to load than the safety items alone.
+pub proof fn safety_kit_costs_least(parts: [Part], limits: Limits, stock: [Count]) {
+  claim every kit: Kit {
+    if is_allowed(parts, kit, limits) {
+      cents_spent(parts, stock, required_counts(parts)) <= cents_spent(parts, stock, kit)
+    }
+  } by {
+    fewer_units_add_up_to_less(
+      parts,
+      units_beyond(required_counts(parts), stock),
+      units_beyond(kit, stock),
+      parts.size,
+    )
+  }
+}
+
+pub proof fn keeping_costs_nothing(parts: [Part], stock: [Count], end: Int) {
+  require 0 <= end <= parts.size
+  claim cents_before(end, parts, units_beyond(stock, stock)) == 0
+
+  if end > 0 { keeping_costs_nothing(parts, stock, end - 1) }
+}
+
 proof fn fewer_units_add_up_to_less(parts: [Part], less: [Count], more: [Count], end: Int) {
   require 0 <= end <= parts.size, less.size == parts.size, more.size == parts.size
   require every at in 0..parts.size { less[at] <= more[at] }

@@ -224,6 +224,9 @@ fn run(options: Options) {
     io.write_stdout returned _ and last saving.van_file returned made and text == made
   }
 
+  claim before io.save(_, _, _) { io.write_stdout returned _ }
+  claim if succeeds and options.save is not none { save returned _ }
+
   reading.Input { records, repeats } = read_input(options)
   refit = read_refit(options, records)
   refuse_saving_over_records(options)

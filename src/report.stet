@@ -152,6 +152,11 @@ fn refit_lists(parts: [Part], refit: Refit, kit: Kit) -> Text {
       and lists_kit(rows, parts, units_beyond(refit.stock, kit))
   }
 
+  // Loading and unloading just those turns the van's stock into the kit.
+  claim kit.size == refit.stock.size and every at, held in refit.stock {
+    held + units_beyond(kit, refit.stock)[at] - units_beyond(refit.stock, kit)[at] == kit[at]
+  }
+
   claim any spend_line(spend, most) returned text {
     spend.units == cents_spent(parts, refit.stock, kit)
       and most == refit.max_spend
