@@ -1,4 +1,5 @@
-// Looks for the best kit to change a real van's stock into.
+// Looks for the best kit to change a real van's stock into. The search chooses the parts that the
+// jobs will use, and then as much as possible of the rest is left aboard.
 import ./big_repairs
 import ./keeping
 import ./kits { Kit, Limits, Refit }
@@ -6,29 +7,23 @@ import ./records { Count, Records }
 import ./search { Found }
 import ./van { Van }
 
-// A try here can take far longer than one in the search without a van, as when a small budget
-// leaves every week short. So on average it may only do this share of the work that one of those
-// did.
+// A try here can take far longer than one without a van, as when a small budget leaves every week
+// short. So on average it may only do this share of the work that one of those did. There are up to
+// 2.1 times as many, and the whole run may take about three times as long.
 const pace_percent = 60
 
 // Beside the rest of a run, this much work for each try takes next to no time.
 const least_pace = 60
 
-// `fresh` is what was found without regard to the van. The safety items have to be within
-// all three limits. The same arguments always give the same kit.
+// `fresh` is what was found without regard to the van. The safety items have to be within all three
+// limits. The same arguments always give the same kit.
 pub fn improve(records: Records, limits: Limits, refit: Refit, fresh: Found, tries: Count) -> Kit {
   pace = max(fresh.work / max(tries, 1) * pace_percent / 100, least_pace)
   possible = big_repairs.jobs_that_fit(records, limits, refit)
   start = best_start(possible, limits, refit, fresh.kit)
   found = search.improve(possible, limits, start, tries, refit, pace).kit
-  keeping.keep_most(
-    possible,
-    limits,
-    refit,
-    best_of([start, found], possible, refit),
-    tries / 2,
-    pace,
-  )
+  best = best_of([start, found], possible, refit)
+  keeping.keep_most(possible, limits, refit, best, tries / 2, pace)
 }
 
 // The best kit that's at hand, and within all three limits.
