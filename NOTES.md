@@ -29,7 +29,7 @@ None.
 - Without `--van`, the old kit has the safety items, then each part for an average week, and then each for its busiest week, as far as they fit. Parts go in order of total units used, with ties in the order of the parts file, and one that doesn't fit is passed over. The average is rounded up, and weeks with no jobs don't count toward it.
 - Without `--van`, of the kits that the search finds with the most completed jobs, it takes the one of least value, and then the lightest. So it may trade jobs one for one to save money.
 - With `--van`, it takes the most jobs, then the least spend, then the fewest units loaded and unloaded, then the least value, and then the lightest.
-- A kit that's built around a big repair replaces the first search's kit only if it's strictly better, by the rule above. A repair is tried in that way if it takes a quarter or more of the room that the safety items leave, is among the four commonest that do, and comes up in at least two weeks, and in over a third as many as the commonest. With fewer than 100 tries, none is.
+- A kit that's built around a big repair replaces the first search's kit only if it's strictly better, by the rule above. A repair is tried in that way if it takes a quarter or more of the room that the safety items leave, is among the four commonest that do, and comes up in at least two weeks, and in over a third as many as the commonest. With fewer than 100 tries, none is. With `--max-spend`, what the safety items leave of the budget is room too.
 - Beyond the safety items and what the van already holds, the new kit has no unit that the completed jobs don't use, even if there's room. A unit that's aboard stays, unless keeping it would break a limit or complete fewer jobs.
 - A blank quantity in the van file is refused, and so is a part that's unknown or listed twice, even with a quantity of 0.
 - If the safety items break the weight or value limit, and the missing ones also cost too much, the message is about the weight or value.
