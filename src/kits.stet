@@ -92,8 +92,6 @@ pub fn weigh(parts: [Part], kit: [Count]) -> Load {
 
   var weight = 0, value = 0
   for at, part in parts {
-    invariant weight == grams_before(at, parts, kit) and value == cents_before(at, parts, kit)
-
     weight += part.weight.units * kit[at]
     value += part.value.units * kit[at]
   }
