@@ -166,6 +166,16 @@ pub fn compare_with_van(
     every kit: Kit { not is_permitted(kit, records, limits, refit) }
   }
 
+  // The old module is only blamed if it failed or was wrong.
+  claim if fails glue.LibraryError { OldModule.popular_kit failed _ or OldModule.replay failed _ }
+  claim if fails Failure.old_kit_refused(_) {
+    any OldModule.popular_kit(_, _) returned kit { not is_allowed(records.parts, kit, limits) }
+  }
+
+  claim if fails Failure.wrong_replay {
+    any OldModule.replay(_, kit) returned completed { completed != replay(kit, records.weeks) }
+  }
+
   proof kits.safety_kit_costs_least(records.parts, limits, refit.stock)
   check_safety_items_fit(records, limits)
   safety = kits.safety_kit(records.parts)

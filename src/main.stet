@@ -108,6 +108,7 @@ fn refuse_saving_over_records(options: Options) {
 }
 
 fn save(file: cli.File, text: Str, options: Options) {
+  claim never uses files except [files.read, io.save]
   claim before io.save(_, _, _) { last holds_records returned false }
   claim if succeeds {
     any io.save(_, bytes, _) returned _ { bytes == text.bytes }
@@ -225,6 +226,7 @@ fn run(options: Options) {
   }
 
   claim before io.save(_, _, _) { io.write_stdout returned _ }
+  claim never uses files except [files.read, save]
   claim if succeeds and options.save is not none { save returned _ }
 
   reading.Input { records, repeats } = read_input(options)
