@@ -1,10 +1,11 @@
 # Notes
 
 ## Open questions
-None.
+- What should the old kit be when the old module stocks more of a part than its `max_stock`? The old module knows nothing of the column, so its kit may complete more jobs than any that the van may hold, and then rules 1 and 4 couldn't both be kept. For now, the units over `max_stock` are crossed off the old kit, and nothing takes their place. Showing it uncut would mean giving up rule 4.
+- What should happen when a safety item's `required` is above its `max_stock`? No kit can keep both rules 1 and 2. For now, the run prints no list, names the part and exits with 1, as when the safety items break any other limit.
 
 ## Rules that must always hold
-1. The new kit is never past the weight limit or the value limit, whatever the van held.
+1. The new kit, printed or saved, is never past the weight limit, the value limit or any part's `max_stock`, whatever the van held.
 2. Every required safety item is on the stock list, in at least the required number. If a parts file is accepted, that goes for every safety item on any of its lines.
 3. A job counts as completed only when every part that it needs is aboard, and a used part stays gone until restocking.
 4. The new kit completes no fewer of the recorded jobs than the old one, unless the old one is a van's stock that breaks rule 1 or 2.
@@ -25,15 +26,16 @@ None.
 - Part codes and job ids are matched exactly, apart from spaces of any kind around them, such as a no-break space. A part that's listed twice, or that a job needs and the parts file lacks, is refused.
 - In the parts file and the van file, a line break is an LF or a CR. Other separators, such as U+2028, don't end a row, so a cell may have them.
 - The parts file has to have the column `required`, even if it's all blank, so that a misspelled header can't drop the safety items.
+- `max_stock` is read as `required` is, so a second column of that name is refused, and so is a number above 2^63 - 1.
 - A kit may be exactly at a limit. Safety items count toward both limits.
-- Without `--van`, the old kit has the safety items, then each part for an average week, and then each for its busiest week, as far as they fit. Parts go in order of total units used, with ties in the order of the parts file, and one that doesn't fit is passed over. The average is rounded up, and weeks with no jobs don't count toward it.
+- Without `--van`, the old kit has the safety items, then each part for an average week, and then each for its busiest week, as far as they fit. Parts go in order of total units used, with ties in the order of the parts file, and one that doesn't fit is passed over. The average is rounded up, and weeks with no jobs don't count toward it. Any units over a `max_stock` are then crossed off, and the report is about what's left.
 - Without `--van`, of the kits that the search finds with the most completed jobs, it takes the one of least value, and then the lightest. So it may trade jobs one for one to save money.
 - With `--van`, it takes the most jobs, then the least spend, then the fewest units loaded and unloaded, then the least value, and then the lightest.
 - A kit that's built around a big repair replaces the first search's kit only if it's strictly better, by the rule above. A repair is tried in that way if it takes a quarter or more of the room that the safety items leave, is among the four commonest that do, and comes up in at least two weeks, and in over a third as many as the commonest. With fewer than 100 tries, none is. With `--max-spend`, what the safety items leave of the budget is room too.
 - Beyond the safety items and what the van already holds, the new kit has no unit that the completed jobs don't use, even if there's room. A unit that's aboard stays, unless keeping it would break a limit or complete fewer jobs.
 - A blank quantity in the van file is refused, and so is a part that's unknown or listed twice, even with a quantity of 0.
-- If the safety items break the weight or value limit, and the missing ones also cost too much, the message is about the weight or value.
+- If the safety items break several limits, the message is about the weight or value, or else the first part that's over its `max_stock`, or else the spend.
 - The warnings about the van come after that of repeated rows, and before the kit is saved. So a run that can't save has still printed the report and its warnings.
 - The parts file and the jobs file can't be saved over by any name, such as a link. A saved file's lines end in LF, and its codes and names are as they were read.
-- Input is refused if all the jobs' parts together, with the safety items, come to more than 2^63 - 1 grams, cents, or units of any one part. A part of which the van holds more than that counts at the van's quantity.
+- Input is refused if all the jobs' parts together, with the safety items, come to more than 2^63 - 1 grams, cents, or units of any one part. A part of which the van holds more than that counts at the van's quantity. A `max_stock` doesn't lower these totals.
 - A line break or other control character in a name, a code or an id is printed as U+FFFD, so that it can't forge or hide a row.
