@@ -43,12 +43,20 @@ pub data Input { records: Records, repeats: Repeats? }
 
 type Code = Text where not unicode.trim(it).is_empty(), "can't be blank"
 
-// A parts file may also have the column `name`.
 const part_columns: List<Str> = ["part", "weight_kg", "value", "required"]
+const optional_part_columns: List<Str> = ["name", "max_stock"]
 const job_columns: List<Str> = ["job", "date", "part", "quantity"]
 const van_columns: List<Str> = ["part", "quantity"]
 
-data PartRow { part: Code, name: Text?, weight_kg: Weight, value: Value, required: Count? }
+data PartRow {
+  part: Code,
+  name: Text?,
+  weight_kg: Weight,
+  value: Value,
+  required: Count?,
+  max_stock: Count?,
+}
+
 PartRow is csv.Csv
 
 // Python has no year 0.
@@ -99,7 +107,11 @@ fn next_row(edit reader: csv.Reader) -> Bool { reader.next() }
 // `trim_cells` only knows spaces and tabs. Any other kind, such as a no-break space, would turn an
 // id or a code into a second one that looks the same, so those are trimmed again.
 fn decode_part_row(reader: csv.Reader) -> PartRow {
-  row = reader.decode<PartRow>(csv.RecordOptions { allow_missing: ["name"], trim_cells: true })
+  row = reader.decode<PartRow>(csv.RecordOptions {
+    allow_missing: optional_part_columns,
+    trim_cells: true,
+  })
+
   PartRow { ..row, part: unicode.trim(row.part) }
 }
 
@@ -130,7 +142,7 @@ pub fn read_parts(text: Str) -> List<Part> {
   claim if succeeds { has_unique_codes(result) }
 
   check_one_line_a_row(text)
-  numbered = number_other_columns(text, part_columns + ["name"])
+  numbered = number_other_columns(text, part_columns + optional_part_columns)
   var reader = open(numbered, part_columns)
   var parts = List<Part>(), codes = Set<Text>()
   while next_row(edit reader) {
@@ -149,6 +161,7 @@ pub fn read_parts(text: Str) -> List<Part> {
       weight: row.weight_kg,
       value: row.value,
       required: row.required else 0,
+      max_stock: row.max_stock,
     })
   }
 

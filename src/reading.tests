@@ -28,6 +28,29 @@ test "columns are found by name, in any order or case, and others are ignored" {
   ) == [Part { code: "lock", name: "Lock, red", weight: 1.25, value: 9.50, required: 2 }]
 }
 
+test "max_stock is a whole number, which may be 0, and a blank cell sets no limit" {
+  text =
+    "part, Max_Stock ,weight_kg,value,required\na,4,1,1,\nb,0,1,1,\nc,,1,1,\nd, ,1,1,\ne, 07 ,1,1,"
+  expect read_parts(text).map(part => part.max_stock) == [4, 0, none, none, 7]
+}
+
+test "a max_stock column that's all blank is the same as none" {
+  expect read_parts("part,weight_kg,value,required,max_stock\nbelt,0.4,12.50,,\nseal,0.015,3,,\n")
+    == read_parts(parts_file)
+}
+
+fn max_stock_problem(cell: Str) -> Text {
+  parts_problem("part,weight_kg,value,required,max_stock\na,1,1,,\nb,1,1,,{cell}")
+}
+
+test max_stock_problem {
+  "-1"                  => "max_stock: can't be negative, on line 3"
+  "1.5"                 => "max_stock: must be a whole number, on line 3"
+  "none"                => "max_stock: must be a whole number, on line 3"
+  "9223372036854775807" => "accepted"
+  "9223372036854775808" => "max_stock: must be a whole number, on line 3"
+}
+
 test "two columns that are ignored may have the same heading" {
   expect parts_problem("part,weight_kg,unit,value,unit,required\nbelt,0.4,kg,12.50,EUR,")
     == "accepted"
@@ -71,8 +94,8 @@ test "other columns never change what's read, whatever they're named and whereve
 }
 
 test "a column that's read may not be repeated, since either one could be meant" {
-  heading = each("part", "Name", "weight_kg", " value", "REQUIRED")
-  expect parts_problem("part,name,weight_kg,value,required,{heading}\n")
+  heading = each("part", "Name", "weight_kg", " value", "REQUIRED", "Max_stock")
+  expect parts_problem("part,name,weight_kg,value,required,max_stock,{heading}\n")
     == "two columns have the same name, on line 1"
 }
 

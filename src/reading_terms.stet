@@ -22,6 +22,7 @@ spec fn are_parts_of(parts: [Part], rows: [PartRow]) -> Bool {
       and part.weight == row.weight_kg
       and part.value == row.value
       and part.required == (row.required else 0)
+      and part.max_stock == row.max_stock
   }
 }
 

@@ -9,7 +9,15 @@ pub type Count = Int where it >= 0, "can't be negative"
 pub type Quantity = Int where it >= 1, "has to be at least 1"
 
 // The weight and the value are those of one unit. A safety item has a `required` above 0.
-pub data Part { code: Text, name: Text, weight: Weight, value: Value, required: Count }
+// `max_stock` is the most units that the van may hold, if there's a limit.
+pub data Part {
+  code: Text,
+  name: Text,
+  weight: Weight,
+  value: Value,
+  required: Count,
+  max_stock: Count? = none,
+}
 
 // Each key of `needs` is a position in the list of parts.
 pub data Job { id: Text, date: time.Date, needs: Map<Size, Quantity> }
