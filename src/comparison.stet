@@ -99,13 +99,15 @@ pub fn compare(records: Records, limits: Limits, tries: Count) -> Comparison {
 
   // A call to Python panics if its process ends, or if its answer has the wrong type. Isolating
   // each call turns that into a StopReport.
-  kit = tasks.isolated(() => OldModule.popular_kit(records, limits))
-  load = kits.inspect(records.parts, kit, limits) catch refusal {
+  popular = tasks.isolated(() => OldModule.popular_kit(records, limits))
+  _ = kits.inspect_ignoring_max_stock(records.parts, popular, limits) catch refusal {
     fail Failure.old_kit_refused(refusal)
   }
 
-  baseline = Outcome { kit, load, completed: checked_replay(records, kit) }
-  found = search.improve(records, limits, kit, tries)
+  // The old module knows nothing of max_stock. Left uncut, its kit could complete more jobs than
+  // any that the van may carry.
+  baseline = outcome_of(records, kits.cut_to_max_stock(records.parts, popular))
+  found = search.improve(records, limits, baseline.kit, tries)
   Comparison { baseline, chosen: choose(records, limits, baseline, found.kit), work: found.work }
 }
 

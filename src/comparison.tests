@@ -27,6 +27,20 @@ test "a proposal that's worse or too heavy leaves the old kit in place" {
   expect choose(records, room_for(1), baseline, [1, 1, 0, 0, 0, 0]) == baseline
 }
 
+test "the old kit is cut to max_stock, so the new one still completes no fewer jobs" {
+  var records = depot("a a a b")
+  records.parts[0].max_stock = 1
+  both = compare(records, room_for(3), 0)
+  expect both.baseline == Outcome {
+    kit: [1, 0, 0, 0, 0, 0],
+    load: Load { weight: 1, value: 1 },
+    completed: [true, false, false, false],
+  }
+
+  expect both.chosen == both.baseline
+  expect choose(records, room_for(3), both.baseline, [3, 0, 0, 0, 0, 0]) == both.baseline
+}
+
 test "an old kit that breaks a limit is refused" {
   OldModule.popular_kit.answer_next([9, 0, 0, 0, 0, 0])
   expect compare(depot("a"), room_for(1), 0) fails :old_kit_refused(:too_heavy)

@@ -31,22 +31,56 @@ pub spec fn grams(parts: [Part], kit: [Count]) -> Int { grams_before(parts.size,
 pub spec fn cents(parts: [Part], kit: [Count]) -> Int { cents_before(parts.size, parts, kit) }
 
 pub spec fn is_allowed(parts: [Part], kit: [Count], limits: Limits) -> Bool {
+  is_allowed_ignoring_max_stock(parts, kit, limits) and keeps_to_max_stock(parts, kit)
+}
+
+pub spec fn keeps_to_max_stock(parts: [Part], kit: [Count]) -> Bool {
+  kit.size == parts.size and every at, part in parts {
+    if part.max_stock is some(most) { kit[at] <= most }
+  }
+}
+
+pub spec fn is_allowed_ignoring_max_stock(parts: [Part], kit: [Count], limits: Limits) -> Bool {
   kit.size == parts.size
     and grams(parts, kit) <= limits.weight.units
     and cents(parts, kit) <= limits.value.units
     and every at in 0..parts.size { kit[at] >= parts[at].required }
 }
 
-pub table Refusal     | message: Str {
-  wrong_size          | "doesn't match the list of parts"
-  missing_safety_item | "lacks a safety item"
-  too_heavy           | "is over the weight limit"
-  too_valuable        | "is over the value limit"
+pub type Refusal =
+  | wrong_size
+  | missing_safety_item
+  | too_heavy
+  | too_valuable
+  | over_max_stock(code: Text)
+
+pub fn Refusal.message(self) -> Text {
+  match self {
+    :wrong_size => "doesn't match the list of parts"
+    :missing_safety_item => "lacks a safety item"
+    :too_heavy => "is over the weight limit"
+    :too_valuable => "is over the value limit"
+    :over_max_stock(code) => "is over the max_stock of {code}"
+  }
 }
 
 // Returns what the kit weighs and is worth, or the first reason that the van can't carry it.
 pub fn inspect(parts: [Part], kit: [Count], limits: Limits) -> Load {
   claim succeeds == is_allowed(parts, kit, limits)
+  claim if succeeds {
+    result.weight.units == grams(parts, kit) and result.value.units == cents(parts, kit)
+  }
+
+  load = inspect_ignoring_max_stock(parts, kit, limits)
+  for at, part in parts {
+    if not part.allows(kit[at]) { fail Refusal.over_max_stock(part.code) }
+  }
+
+  load
+}
+
+pub fn inspect_ignoring_max_stock(parts: [Part], kit: [Count], limits: Limits) -> Load {
+  claim succeeds == is_allowed_ignoring_max_stock(parts, kit, limits)
   claim if succeeds {
     result.weight.units == grams(parts, kit) and result.value.units == cents(parts, kit)
   }
@@ -97,6 +131,13 @@ pub fn weigh(parts: [Part], kit: [Count]) -> Load {
   }
 
   Load { weight: Kilograms.units(weight), value: Money.units(value) }
+}
+
+// Crosses off the units that are over a part's `max_stock`, and no others.
+pub fn cut_to_max_stock(parts: [Part], kit: [Count]) -> Kit {
+  require kit.size == parts.size
+
+  List.filled_by(kit.size, at => min(kit[at], parts[at].max_stock else kit[at]))
 }
 
 // What's wrong with a real van's stock.

@@ -20,6 +20,15 @@ test "a kit without its safety items is refused" {
   expect inspect(parts, safety_kit(parts), limits) == Load { weight: 0.5, value: 10 }
 }
 
+test "a kit may have exactly a part's max_stock, and no more" {
+  var limited = parts
+  limited[1].max_stock = 1
+  expect inspect(limited, [1, 1], limits) == Load { weight: 1.75, value: 10.10 }
+  expect inspect(limited, [1, 2], limits) fails :over_max_stock("belt")
+  expect cut_to_max_stock(limited, [7, 2]) == [7, 1]
+  expect cut_to_max_stock(limited, [7, 0]) == [7, 0]
+}
+
 test "a huge count doesn't overflow" {
   expect inspect(parts, [1, Int.max_value()], limits) fails :too_heavy
 }

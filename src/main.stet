@@ -132,7 +132,7 @@ fn explain(failure: comparison.Failure) -> Failure {
   match failure {
     :safety_items_refused(refusal) => Failure {
       problem: :no_kit_fits,
-      message: "a kit of just the safety items {refusal.message}",
+      message: "a kit of just the safety items {refusal.message()}",
     }
     :safety_items_unaffordable(cost) => Failure {
       problem: :no_kit_fits,
@@ -140,7 +140,7 @@ fn explain(failure: comparison.Failure) -> Failure {
     }
     :old_kit_refused(refusal) => Failure {
       problem: :old_module_failed,
-      message: "the old module's kit {refusal.message}",
+      message: "the old module's kit {refusal.message()}",
     }
     :wrong_replay => Failure {
       problem: :old_module_failed,

@@ -573,3 +573,49 @@ test "with nothing to spend, a part is unloaded if that completes more jobs" wit
     }
   })
 }
+
+// The example's parts file, with these cells in a column max_stock, and the rest blank.
+fn write_max_stock(cells: [(Str, Str)]) {
+  var text = ""
+  for line in example_parts.utf8_lossy().lines() {
+    code = line.cut(',').0
+    cell = if code == "part" {
+      "max_stock"
+    } else {
+      cells.first_where(pair => pair.0 == code)?.1 else ""
+    }
+
+    text.add("{line},{cell}\n")
+  }
+
+  write_file("parts", text)
+}
+
+test "a max_stock that's blank, or that both kits keep to, changes nothing" with scenarios {
+  cells: List<(Str, Str)> =
+    each([], [("OIL", "2"), ("BELT", "1"), ("RELAY", "50")], [("LOCK", "1")])
+  with_example(() => {
+    write_max_stock(cells)
+    expect spares(roomy) == CommandResult { stdout: example_report.utf8_lossy() }
+  })
+}
+
+test "a bad max_stock is refused, with its file and line" with scenarios {
+  with_example(() => {
+    write_max_stock([("BELT", "1.5")])
+    expect spares(roomy) == refused(2, "parts: max_stock: must be a whole number, on line 8")
+    write_max_stock([("HOSE", "-1")])
+    expect spares(roomy) == refused(2, "parts: max_stock: can't be negative, on line 7")
+  })
+}
+
+test "no list is printed or saved if a safety item is over its own max_stock" with scenarios {
+  options = each("", " --van van", " --van van --max-spend 0")
+  with_example(() => {
+    write_max_stock([("FUSE", each("0", "1"))])
+    write_file("van", "part,quantity\n")
+    expect spares("{roomy} --save next{options}")
+      == refused(1, "a kit of just the safety items is over the max_stock of FUSE")
+    expect read_file("next") is none
+  })
+}

@@ -273,7 +273,7 @@ fn check_totals(parts: [Part], jobs: [Job], start: Kit) {
   for at, edit count in everything { count = max(count, start[at]) }
 
   largest = Limits { weight: Kilograms.units(Int.max_value()), value: Money.units(Int.max_value()) }
-  _ = kits.inspect(parts, everything, largest) catch _ { fail TooLarge {} }
+  _ = kits.inspect_ignoring_max_stock(parts, everything, largest) catch _ { fail TooLarge {} }
 }
 
 fn add_row(edit job: Job, row: JobRow, positions: Map<Text, Size>, line: Int) {

@@ -19,6 +19,8 @@ pub data Part {
   max_stock: Count? = none,
 }
 
+pub fn Part.allows(self, units: Int) -> Bool { @max_stock is not some(most) or units <= most }
+
 // Each key of `needs` is a position in the list of parts.
 pub data Job { id: Text, date: time.Date, needs: Map<Size, Quantity> }
 
