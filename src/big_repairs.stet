@@ -38,6 +38,10 @@ fn budget_left(parts: [Part], refit: Refit?) -> Budget? {
 
 // The share of the room that these take, under the tightest limit, or none if they don't fit.
 fn Room.share(self, parts: [Part], extras: [Extra]) -> F64? {
+  if extras.any(extra => not parts[extra.part].allows(parts[extra.part].required + extra.units)) {
+    return none
+  }
+
   grams = extras.sum(extra => extra.units * parts[extra.part].weight.units)
   cents = extras.sum(extra => extra.units * parts[extra.part].value.units)
   load = max(try fraction(grams, @grams), try fraction(cents, @cents))

@@ -34,6 +34,13 @@ test "a repair isn't tried if its usual parts don't fit together" {
   expect required_in("aabc|aabd|aacd", 4) == []
 }
 
+test "a repair is only required as often as a max_stock allows" {
+  (most, expected) = each((1, 0), (2, 2), (3, 2), (4, 4))
+  var records = depot("aa aa|aa aa")
+  records.parts[0].max_stock = most
+  expect (options(records, room_for(4)).last()?.parts.first()?.required else 0) == expected
+}
+
 test "a repair is also big if what the van lacks of it takes a quarter of the budget" {
   (most, held, expected) = each((9, 1, 0), (8, 1, 3), (2, 1, 3), (1, 1, 0), (8, 2, 0))
   refit = Refit { stock: [held, 0, 0, 0, 0, 0], max_spend: Money.units(100 * most) }

@@ -295,9 +295,10 @@ test "there may be no jobs" { expect weeks_of("").is_empty() }
 
 // The claims only cover a file that's accepted, so this also shows that a valid one is.
 test "a depot that's written out, latest week first, reads back" (small: SmallDepot) {
-  var records = small.records(), parts_text = "part,weight_kg,value,required\n", rows = ""
+  var records = small.records(), parts_text = "part,weight_kg,value,required,max_stock\n", rows = ""
   for part in records.parts {
-    parts_text.add("{part.code},{part.weight},{part.value},{part.required}\n")
+    max_stock = part.max_stock.map(most => "{most}") else ""
+    parts_text.add("{part.code},{part.weight},{part.value},{part.required},{max_stock}\n")
   }
 
   for number, edit week in reverse records.weeks {
@@ -343,6 +344,11 @@ test "the safety items count toward what has to be added up" {
     "job,date,part,quantity\na,2026-03-02,pin,9223372036854775807",
     parts,
   ) fails TooLarge {}
+}
+
+test "jobs may need more of a part than its max_stock" {
+  parts = read_parts("part,weight_kg,value,required,max_stock\npin,1,1,,0")
+  expect read_jobs("job,date,part,quantity\na,2026-03-02,pin,5", parts).records.jobs().size == 1
 }
 
 test "numbers that are too large to add up are refused" {

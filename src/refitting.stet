@@ -15,9 +15,11 @@ const pace_percent = 60
 // Beside the rest of a run, this much work for each try takes next to no time.
 const least_pace = 60
 
-// `fresh` is what was found without regard to the van. The safety items have to be within all three
+// `fresh` is what was found without regard to the van. The safety items have to be within all the
 // limits. The same arguments always give the same kit.
-pub fn improve(records: Records, limits: Limits, refit: Refit, fresh: Found, tries: Count) -> Kit {
+pub fn improve(records: Records, limits: Limits, real: Refit, fresh: Found, tries: Count) -> Kit {
+  // Every kit unloads the units that are over a max_stock, so they don't affect which is best.
+  refit = Refit { ..real, stock: kits.cut_to_max_stock(records.parts, real.stock) }
   pace = max(fresh.work / max(tries, 1) * pace_percent / 100, least_pace)
   possible = big_repairs.jobs_that_fit(records, limits, refit)
   start = best_start(possible, limits, refit, fresh.kit)

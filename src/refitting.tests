@@ -29,6 +29,13 @@ test "the fresh kit is the start if it can be afforded, and the van's stock if i
     == stock
 }
 
+test "just the units over a max_stock are unloaded, and their room goes to a repair" {
+  var records = depot("a a a bb")
+  records.parts[0].max_stock = 1
+  records.parts[2].max_stock = 2
+  expect refitted(records, 5, Refit { stock: [3, 0, 9, 0, 0, 0] }) == [1, 2, 2, 0, 0, 0]
+}
+
 test "a common repair that takes most of the budget is bought" {
   var records = depot("a|".repeat(25) + "a")
   records.parts[0].value = 900

@@ -43,22 +43,30 @@ pub type SmallWeek = List<SmallJob> where 1 <= it.size <= 4
 pub type SmallWeeks = List<SmallWeek> where it.size <= 4
 
 // A generated depot, with so few parts that its jobs compete for them. Its safety items always fit.
+// `stock_limits` says how far each part's max_stock is above its required number.
 pub data SmallDepot {
   parts: [SmallPart; 4],
   weeks: SmallWeeks,
   spare_grams: Spare,
   spare_cents: Spare,
+  stock_limits: [Few?; 4]?,
 }
 
 pub fn SmallDepot.records(self) -> Records {
   var records = Records { parts: [], weeks: [] }
   for at, part in @parts {
+    required = if part.is_required { 1 } else { 0 }
     records.parts.push(Part {
       code: "{Char(u8(97 + at))}",
       name: "",
       weight: Kilograms.units(part.grams),
       value: Money.units(part.cents),
-      required: if part.is_required { 1 } else { 0 },
+      required,
+      max_stock: if @stock_limits is some(all) and all[at] is some(more) {
+        required + more
+      } else {
+        none
+      },
     })
   }
 

@@ -44,6 +44,25 @@ test "a cheaper kit is chosen over a lighter one" {
   expect improve(records, room_for(2), [1, 0, 0, 0, 0, 0], 5000).kit == [0, 1, 0, 0, 0, 0]
 }
 
+test "the room that a max_stock frees goes to other repairs" {
+  var records = depot("a a a a bb|a a a a")
+  records.parts[0].max_stock = 2
+  expect improve(records, room_for(4), nothing, 5000).kit == [2, 2, 0, 0, 0, 0]
+}
+
+test "nothing is carried for a job that needs more than a max_stock" {
+  var records = depot("aab|aab|cd|e")
+  records.parts[0].max_stock = 1
+  records.parts[2].max_stock = 0
+  expect improve(records, room_for(9), nothing, 5000).kit == [0, 0, 0, 0, 1, 0]
+}
+
+test "a part is left out if its job would take all of a max_stock from two others" {
+  var records = depot("aab a a")
+  records.parts[0].max_stock = 2
+  expect improve(records, room_for(9), [2, 1, 0, 0, 0, 0], 5000).kit == [2, 0, 0, 0, 0, 0]
+}
+
 test "a common repair that can't fit doesn't crowd out the rare ones" {
   var records = depot("a b|".repeat(100) + "c d e f ".repeat(10))
   records.parts[0].weight = 40
@@ -147,7 +166,10 @@ test "however few the tries, the kit is no worse than the start, and has no unit
   tries: u8,
 ) {
   records = small.records()
-  start: Kit = List.filled_by(4, part => records.parts[part].required + extra[part])
+  start = kits.cut_to_max_stock(
+    records.parts,
+    List.filled_by(4, part => records.parts[part].required + extra[part]),
+  )
 
   // The limits leave just the depot's spare room beyond the starting kit.
   load = kits.inspect(records.parts, start, Limits { weight: 1000, value: 1000 })

@@ -4,7 +4,7 @@
 // job uses. Unloading those never changes the replay. A change can be undone until it's kept.
 //
 // It may be set against the stock that a real van holds, and then it also counts what has to be
-// loaded and unloaded.
+// loaded and unloaded. That stock and the first kit have to be within each part's max_stock.
 import ./kits { Kit }
 import ./records { Job, Records }
 
@@ -22,6 +22,7 @@ type Stock {
   grams: Int,
   cents: Int,
   required: Int,
+  max_stock: Int?,
   held: Int,
   count: Int = 0,
   uses: List<Size> = [],
@@ -70,6 +71,7 @@ fn loaded_van(records: Records, kit: Kit, held: Kit, keeps_held: Bool) -> Van {
       grams: part.weight.units,
       cents: part.value.units,
       required: part.required,
+      max_stock: part.max_stock,
       held: held[at],
     })
 
@@ -139,13 +141,15 @@ pub fn Van.spare_parts(self) -> List<Size> {
   List.filled_by(@stock.size, part => Size(part)).filter(part => @can_spare(part))
 }
 
-// Adds all that a missed job lacks, on top of what the rest of its week uses.
+// Adds all that a missed job lacks, on top of what the rest of its week uses. A part stops at its
+// max_stock, and then the job can only get it by taking it from a later one.
 pub fn Van.add_bundle(edit self, job: Size) {
   require not @completes(job)
 
   for at in 0..@visits[job].needs.size {
     need = @visits[job].needs[at]
-    count = @uses[need.use].used + need.quantity
+    enough = @uses[need.use].used + need.quantity
+    count = min(enough, @stock[need.part].max_stock else enough)
     if count > @stock[need.part].count { @change_count(need.part, count) }
   }
 

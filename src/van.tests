@@ -9,6 +9,14 @@ test "a bundle is all that a job lacks, and no more" {
   expect van.kit() == [3, 1, 1, 1, 0, 0] and van.score.completed == 2
 }
 
+test "a bundle stops at a max_stock, and takes that part from a later job" {
+  var records = depot("ab ac")
+  records.parts[0].max_stock = 1
+  var van = Van(records, [1, 0, 1, 0, 0, 0])
+  van.add_bundle(0)
+  expect van.kit() == [1, 1, 0, 0, 0, 0] and van.completes(0) and not van.completes(1)
+}
+
 test "removing a part removes the rest of its bundle, apart from what other jobs use" {
   var van = Van(depot("abc|abc|cd"), [1, 1, 1, 1, 0, 0])
   van.remove_bundle(0)
@@ -31,8 +39,14 @@ test "after any changes, the van agrees with the plain replay" (
 ) {
   records = small.records()
   jobs = records.jobs().size
-  start: Kit = List.filled_by(4, part => records.parts[part].required + extra[part])
-  held: Kit = List.filled_by(4, part => real_stock.map(counts => counts[part]) else 0)
+  start = kits.cut_to_max_stock(
+    records.parts,
+    List.filled_by(4, part => records.parts[part].required + extra[part]),
+  )
+  held = kits.cut_to_max_stock(
+    records.parts,
+    List.filled_by(4, part => real_stock.map(counts => counts[part]) else 0),
+  )
   var van = if real_stock is none { Van(records, start) } else { Van.keeping(records, start, held) }
   var kept = van.kit()
   expect replay(kept, records.weeks) == replay(start, records.weeks)
