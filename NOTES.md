@@ -38,4 +38,4 @@
 - The warnings about the van come after that of repeated rows, and before the kit is saved. So a run that can't save has still printed the report and its warnings.
 - The parts file and the jobs file can't be saved over by any name, such as a link. A saved file's lines end in LF, and its codes and names are as they were read.
 - Input is refused if all the jobs' parts together, with the safety items, come to more than 2^63 - 1 grams, cents, or units of any one part. A part of which the van holds more than that counts at the van's quantity. A `max_stock` doesn't lower these totals.
-- A line break or other control character in a name, a code or an id is printed as U+FFFD, so that it can't forge or hide a row.
+- A line break or other control character in a name, a code or an id is printed as U+FFFD in the report, and as an escape such as `\x1b` in a message, so that it can't forge or hide a row.

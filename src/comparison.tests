@@ -66,6 +66,15 @@ test "a van that breaks a rule is shown as it is, and put right though that lose
   expect both.chosen.kit == [0, 0, 0, 0, 0, 1]
 }
 
+test "a van that's over a max_stock is shown as it is, and put right though that loses jobs" {
+  var records = depot("a a a")
+  records.parts[0].max_stock = 2
+  refit = Refit { stock: [3, 0, 0, 0, 0, 1], max_spend: 0 }
+  both = compare_with_van(records, room_for(9), refit, each(0, 5000))
+  expect both.baseline.kit == refit.stock and count_completed(both.baseline.completed) == 3
+  expect both.chosen.kit == [2, 0, 0, 0, 0, 1] and count_completed(both.chosen.completed) == 2
+}
+
 test "missing safety items are bought first, and refused if they alone cost too much" {
   var records = depot("a"), refit = Refit { stock: [0, 5, 0, 0, 0, 1], max_spend: 2 }
   records.parts[5].required = 3

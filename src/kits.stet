@@ -72,10 +72,7 @@ pub fn inspect(parts: [Part], kit: [Count], limits: Limits) -> Load {
   }
 
   load = inspect_ignoring_max_stock(parts, kit, limits)
-  for at, part in parts {
-    if not part.allows(kit[at]) { fail Refusal.over_max_stock(part.code) }
-  }
-
+  if overstocked(parts, kit).first() is some(code) { fail Refusal.over_max_stock(code) }
   load
 }
 
@@ -133,6 +130,18 @@ pub fn weigh(parts: [Part], kit: [Count]) -> Load {
   Load { weight: Kilograms.units(weight), value: Money.units(value) }
 }
 
+// The codes of the parts of which the kit has more than their `max_stock`, in order.
+pub fn overstocked(parts: [Part], kit: [Count]) -> List<Text> {
+  require kit.size == parts.size
+
+  var codes = List<Text>()
+  for at, part in parts {
+    if not part.allows(kit[at]) { codes.push(part.code) }
+  }
+
+  codes
+}
+
 // Crosses off the units that are over a part's `max_stock`, and no others.
 pub fn cut_to_max_stock(parts: [Part], kit: [Count]) -> Kit {
   require kit.size == parts.size
@@ -140,7 +149,7 @@ pub fn cut_to_max_stock(parts: [Part], kit: [Count]) -> Kit {
   List.filled_by(kit.size, at => min(kit[at], parts[at].max_stock else kit[at]))
 }
 
-// What's wrong with a real van's stock.
+// What's wrong with a real van's stock, apart from any parts that are `overstocked`.
 pub table Fault | message: Str {
   too_heavy     | "is over the weight limit"
   too_valuable  | "is over the value limit"

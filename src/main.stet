@@ -14,7 +14,7 @@ import ./saving
 
 // Chooses a van's spare parts by the whole repairs that they make possible.
 data Options {
-  parts: cli.File,         // CSV with the columns part, weight_kg, value, required and perhaps name
+  parts: cli.File,         // CSV with part, weight_kg, value, required, and perhaps name, max_stock
   jobs: cli.File,          // CSV with the columns job, date, part and quantity
   max_weight: Weight,      // the most that the kit may weigh
   max_value: Value,        // the most that the kit may be worth
@@ -242,6 +242,10 @@ fn run(options: Options) {
   if options.van is some(file) {
     for fault in kits.faults(records.parts, both.baseline.kit, limits) {
       warn("{file}: the van {fault.message}")
+    }
+
+    for code in kits.overstocked(records.parts, both.baseline.kit) {
+      warn("{file}: the van is over the max_stock of {code}")
     }
   }
 
