@@ -3,6 +3,7 @@
 
 The kit that it saves has to be as good as the best of every possible kit. These depots have more
 parts than the generated ones in src/refitting.tests, and their jobs starve each other more often.
+Each is run with a blank max_stock column, and again with limits in it.
 """
 import csv
 import datetime
@@ -39,7 +40,7 @@ def write(path, header, rows):
         csv.writer(file).writerows([header.split(), *rows])
 
 
-def check(seed):
+def check(seed, has_max_stock):
     """Returns whether a unit was rightly unloaded though there was room for it."""
     rng = random.Random(seed)
     parts, scale = range(rng.randint(3, 6)), rng.choice([3, 9, 1000])
@@ -66,15 +67,19 @@ def check(seed):
     max_grams, max_cents = (draw_limit(sizes, required, [0.2, 0.4, 0.7, 1]) for sizes in (grams, cents))
     max_spend = draw_limit(cents, beyond(required, stock), [0, 0, 0.05, 0.1, 0.3, 1])
 
+    max_stock = [required[part] + rng.choice([0, 1, 2, 2, 3, 4, 99]) if has_max_stock else "" for part in parts]
+
     def rank(kit):
+        if has_max_stock and any(beyond(kit, max_stock)):
+            return None
         weight, value, spend = total(grams, kit), total(cents, kit), total(cents, beyond(kit, stock))
         if weight > max_grams or value > max_cents or spend > max_spend or any(beyond(required, kit)):
             return None
         return -completed(kit, weeks), spend, sum(beyond(kit, stock) + beyond(stock, kit)), value, weight
 
     parts_file, jobs_file, van_file = (f"{name}{seed}.csv" for name in ("parts", "jobs", "van"))
-    write(parts_file, "part weight_kg value required", [
-        (part, grams[part] / 1000, cents[part] / 100, required[part]) for part in parts
+    write(parts_file, "part weight_kg value required max_stock", [
+        (part, grams[part] / 1000, cents[part] / 100, required[part], max_stock[part]) for part in parts
     ])
     write(jobs_file, "job date part quantity", [
         (f"{number}.{at}", datetime.date(2026, 1, 5) + datetime.timedelta(7 * number), part, units)
@@ -90,12 +95,14 @@ def check(seed):
 
     every_kit = itertools.product(*(range(required[part], most[part] + 1) for part in parts))
     best = min(filter(None, map(rank, every_kit)))
-    assert rank(kit) == best, f"depot {seed}: {kit} ranks {rank(kit)}, but the best is {best}"
+    assert rank(kit) == best, f"depot {seed}, max_stock {max_stock}: {kit} ranks {rank(kit)}, but the best is {best}"
     return any(kit[part] < stock[part] and rank([*kit[:part], kit[part] + 1, *kit[part + 1:]]) for part in parts)
 
 
 if __name__ == "__main__":
-    with ProcessPoolExecutor(4) as pool:
-        had_room = sum(pool.map(check, range(int(sys.argv[1]) if len(sys.argv) > 1 else 200)))
-    print(f"In {had_room} depots, keeping a unit would have lost jobs.")
-    assert had_room > 0
+    seeds = range(int(sys.argv[1]) if len(sys.argv) > 1 else 200)
+    for has_max_stock in False, True:
+        with ProcessPoolExecutor(4) as pool:
+            had_room = sum(pool.map(check, seeds, itertools.repeat(has_max_stock)))
+        print(f"In {had_room} depots, keeping a unit would have lost jobs.")
+        assert had_room > 0
