@@ -1,7 +1,8 @@
 #!/usr/bin/env python3
 """Runs $PROGRAM on ten years of jobs, and works its report out again from the CSV files alone.
 
-Then it does the same for an overloaded van and a budget, which may take three times as long.
+Then it does the same for an overloaded van and a budget, which may take three times as long, and
+for both runs again with a max_stock for half of the parts.
 """
 import csv
 import datetime
@@ -18,11 +19,11 @@ maker = os.path.join(os.path.dirname(__file__), "make_depot.py")
 subprocess.run([sys.executable, maker, "5000", "520", "40", "1"], check=True)
 
 
-def run(*options):
+def run(*options, stderr=None):
     """Returns the report's sections, as rows of words, and the processor time that it took."""
     limits = ["--max-weight", str(MAX_WEIGHT), "--max-value", str(MAX_VALUE)]
     start = resource.getrusage(resource.RUSAGE_CHILDREN).ru_utime
-    report = subprocess.check_output([os.environ["PROGRAM"], "parts.csv", "jobs.csv", *limits, *options], text=True)
+    report = subprocess.check_output([os.environ["PROGRAM"], "parts.csv", "jobs.csv", *limits, *options], text=True, stderr=stderr)
     seconds = resource.getrusage(resource.RUSAGE_CHILDREN).ru_utime - start
     return [[line.split() for line in section.splitlines()] for section in report.split("\n\n")], seconds
 
@@ -33,6 +34,10 @@ parts = {row["part"]: row for row in csv.DictReader(open("parts.csv"))}
 jobs = {}
 for row in csv.DictReader(open("jobs.csv")):
     jobs.setdefault((row["date"], row["job"]), Counter())[row["part"]] += int(row["quantity"])
+
+
+def overstocked(kit):
+    return [part for part, row in parts.items() if kit[part] > row.get("max_stock", kit[part])]
 
 
 def completed_by(kit, totals_row, is_allowed=True):
@@ -47,7 +52,7 @@ def completed_by(kit, totals_row, is_allowed=True):
     weight = sum(Decimal(parts[part]["weight_kg"]) * units for part, units in kit.items())
     value = sum(Decimal(parts[part]["value"]) * units for part, units in kit.items())
     is_safe = all(kit[part] >= int(row["required"]) for part, row in parts.items())
-    assert (weight <= MAX_WEIGHT and value <= MAX_VALUE and is_safe) == is_allowed
+    assert (weight <= MAX_WEIGHT and value <= MAX_VALUE and is_safe and not overstocked(kit)) == is_allowed
     assert totals_row[2:] == [str(len(completed)), "of", str(len(jobs)), str(weight), str(value)]
     return completed
 
@@ -79,3 +84,24 @@ assert sorted(row[0] for row in won[2:]) == sorted(after - before)
 assert sorted(row[0] for row in lost[2:]) == sorted(before - after)
 print(f"The van goes from {len(before)} jobs to {len(after)}, in {van_seconds:.0f} s against {plain_seconds:.0f} s.")
 assert len(after) >= 1.5 * len(before) and van_seconds <= 3 * plain_seconds
+
+for at, row in enumerate(list(parts.values())[1::2]):
+    row["max_stock"] = int(row["required"]) + (at + 3) % 7
+with open("parts.csv", "w") as file:
+    writer = csv.DictWriter(file, ["part", "weight_kg", "value", "required", "max_stock"])
+    writer.writeheader()
+    writer.writerows(parts.values())
+
+(stock, _, totals, _, _), _ = run("--tries=100000")
+crossed_off = Counter({part: min(units, parts[part].get("max_stock", units)) for part, units in old_kit.items()})
+old = completed_by(crossed_off, totals[1])
+new = completed_by(Counter({row[0]: int(row[1]) for row in stock[2:]}), totals[2])
+assert overstocked(old_kit) and len(new) >= 1.5 * len(old), (len(old), len(new))
+
+with open("warnings.txt", "w") as warnings:
+    (*_, totals, _, _), _ = run(
+        "--tries=100000", "--van", "van.csv", "--max-spend", str(MAX_SPEND), "--save", "next.csv", stderr=warnings
+    )
+completed_by(kit, totals[1], is_allowed=False)
+completed_by(Counter({row["part"]: int(row["quantity"]) for row in csv.DictReader(open("next.csv"))}), totals[2])
+assert [line.split()[-1] for line in open("warnings.txt") if "max_stock" in line] == overstocked(kit)
