@@ -53,14 +53,16 @@ pub fn compare(records: Records, limits: Limits, tries: Count) -> Comparison {
       >= result.baseline.completed.count(is_done => is_done)
   }
 
-  // The baseline is the old module's own kit, for these jobs and these limits.
+  // The baseline is the old module's own kit, for these jobs and these limits, cut to max_stock.
   claim before OldModule.popular_kit(given, allowed) {
     identical(given, records) and allowed == limits
   }
 
   claim OldModule.popular_kit.calls.size <= 1
   claim if succeeds {
-    any OldModule.popular_kit(_, _) returned kit { kit == result.baseline.kit }
+    any OldModule.popular_kit(_, _) returned kit {
+      kits.is_cut_of(result.baseline.kit, records.parts, kit)
+    }
   }
 
   // The search's kit is the new one, unless it breaks a rule or completes fewer jobs.
@@ -87,7 +89,9 @@ pub fn compare(records: Records, limits: Limits, tries: Count) -> Comparison {
   // comes from its crash isn't claimed, so isolate nothing here but a call to it.
   claim if fails glue.LibraryError { OldModule.popular_kit failed _ or OldModule.replay failed _ }
   claim if fails Failure.old_kit_refused(_) {
-    any OldModule.popular_kit(_, _) returned kit { not is_allowed(records.parts, kit, limits) }
+    any OldModule.popular_kit(_, _) returned kit {
+      not kits.is_allowed_ignoring_max_stock(records.parts, kit, limits)
+    }
   }
 
   claim if fails Failure.wrong_replay {
@@ -107,6 +111,7 @@ pub fn compare(records: Records, limits: Limits, tries: Count) -> Comparison {
   // The old module knows nothing of max_stock. Left uncut, its kit could complete more jobs than
   // any that the van may carry.
   baseline = outcome_of(records, kits.cut_to_max_stock(records.parts, popular))
+  proof kits.cut_is_allowed(baseline.kit, records.parts, popular, limits)
   found = search.improve(records, limits, baseline.kit, tries)
   Comparison { baseline, chosen: choose(records, limits, baseline, found.kit), work: found.work }
 }
@@ -171,7 +176,9 @@ pub fn compare_with_van(
   // The old module is only blamed if it failed or was wrong.
   claim if fails glue.LibraryError { OldModule.popular_kit failed _ or OldModule.replay failed _ }
   claim if fails Failure.old_kit_refused(_) {
-    any OldModule.popular_kit(_, _) returned kit { not is_allowed(records.parts, kit, limits) }
+    any OldModule.popular_kit(_, _) returned kit {
+      not kits.is_allowed_ignoring_max_stock(records.parts, kit, limits)
+    }
   }
 
   claim if fails Failure.wrong_replay {

@@ -133,6 +133,7 @@ pub fn weigh(parts: [Part], kit: [Count]) -> Load {
 // The codes of the parts of which the kit has more than their `max_stock`, in order.
 pub fn overstocked(parts: [Part], kit: [Count]) -> List<Text> {
   require kit.size == parts.size
+  claim result.is_empty() == keeps_to_max_stock(parts, kit)
 
   var codes = List<Text>()
   for at, part in parts {
@@ -142,9 +143,16 @@ pub fn overstocked(parts: [Part], kit: [Count]) -> List<Text> {
   codes
 }
 
-// Crosses off the units that are over a part's `max_stock`, and no others.
+// `cut` is `kit` without the units that are over a part's `max_stock`, and with all the others.
+pub spec fn is_cut_of(cut: [Count], parts: [Part], kit: [Count]) -> Bool {
+  kit.size == parts.size and cut.size == parts.size and every at, part in parts {
+    cut[at] == if part.max_stock is some(most) and kit[at] > most { most } else { kit[at] }
+  }
+}
+
 pub fn cut_to_max_stock(parts: [Part], kit: [Count]) -> Kit {
   require kit.size == parts.size
+  claim is_cut_of(result, parts, kit)
 
   List.filled_by(kit.size, at => min(kit[at], parts[at].max_stock else kit[at]))
 }
@@ -222,6 +230,15 @@ pub proof fn safety_kit_is_least(parts: [Part], limits: Limits) {
   } by {
     fewer_units_add_up_to_less(parts, required_counts(parts), kit, parts.size)
   }
+}
+
+// Crossing units off breaks no other rule, so long as the van may carry the safety items.
+pub proof fn cut_is_allowed(cut: [Count], parts: [Part], kit: [Count], limits: Limits) {
+  require is_cut_of(cut, parts, kit), is_allowed_ignoring_max_stock(parts, kit, limits)
+  require is_allowed(parts, required_counts(parts), limits)
+  claim is_allowed(parts, cut, limits)
+
+  fewer_units_add_up_to_less(parts, cut, kit, parts.size)
 }
 
 // No kit that the van may carry costs less to load than the safety items alone.

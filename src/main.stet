@@ -229,6 +229,13 @@ fn run(options: Options) {
   claim never uses files except [files.read, save]
   claim if succeeds and options.save is not none { save returned _ }
 
+  // Neither the report nor the saved file has more of a part than the van may hold.
+  claim before report(records, _, both, _) {
+    kits.keeps_to_max_stock(records.parts, both.chosen.kit)
+  }
+
+  claim before saving.van_file(records, kit) { kits.keeps_to_max_stock(records.parts, kit) }
+
   reading.Input { records, repeats } = read_input(options)
   refit = read_refit(options, records)
   refuse_saving_over_records(options)
