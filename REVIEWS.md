@@ -64,3 +64,77 @@ README.md or NOTES.md names each of the first four, and each was tried.
 - Odd numbers, dates, codes and headings, byte-order marks, line endings, other encodings, empty files, the same rows twice, and numbers at 2^63 - 1.
 - Saving through links, over each input, to a folder and to standard output, and with the report's output full or closed.
 - 100,000 parts with a year of jobs took under 3 seconds. Ten busy years took up to 26 seconds, or 58 with a van.
+
+## 2027-01-09, a second look at the same code
+Three more bugs, and none needs a `max_stock`. The first two look like the two above, but happen under the weight limit alone, so a fix that's only for the column would leave them. README.md allows that the search may miss the best kit, but warns of large misses only with a `max_stock`. No run broke a limit or panicked.
+
+### Bug 3: under the weight limit alone, the kit can complete two thirds of the jobs that it could
+parts.csv is:
+
+    part,weight_kg,value,required
+    OIL,5,10,
+    FILTER,0.5,100,
+    HOSE,2,20,
+
+This Python prints jobs.csv, which is a year of the same eight jobs a week, as on a service round:
+
+    from datetime import date, timedelta
+    needs = {"B": ["OIL,4", "FILTER,1"], "S": ["OIL,1", "HOSE,2", "FILTER,1"]}
+    print("job,date,part,quantity")
+    for week in range(52):
+        for at, kind in enumerate("BSBBBSSB"):
+            for need in needs[kind]:
+                print(f"{week}-{at},{date(2026, 1, 5) + timedelta(7 * week)},{need}")
+
+Run `tmp/main parts.csv jobs.csv --max-weight 32 --max-value 1000`.
+
+- **Right:** 3 OIL, 3 FILTER and 6 HOSE, which complete **156** of 416 jobs, at 28.5 kg and 450.00. The most jobs come first in the order of preference. The program finds this kit itself with the tighter `--max-weight 29`, or with an empty van.
+- **It gave:** 5 OIL, 2 FILTER and 2 HOSE, which complete **104**, with exit code 0 and no warning. It's the same at each whole limit from 30 to 35 kg, and with `--tries 3000000`.
+
+It's rare. Of about 1,400 drawn depots with 2 to 5 parts and a year of jobs, two gave 104 against 156, and one 780 against 832. Those three had the same jobs each week. Where the weeks differed, as in about 200 of them, the worst was 509 against 515.
+
+### Bug 4: under the weight limit alone, the kit can cost many times what its number of jobs needs
+This Python writes both files. Each job needs a part of its own, and there's room for half of them.
+
+    from datetime import date, timedelta
+    with open("parts.csv", "w") as parts, open("jobs.csv", "w") as jobs:
+        print("part,weight_kg,value,required", file=parts)
+        print("job,date,part,quantity", file=jobs)
+        for week in range(52):
+            for code, value in (f"DEAR{week}", 200), (f"CHEAP{week}", 10):
+                print(f"{code},1,{value},", file=parts)
+                print(f"{code},{date(2026, 1, 5) + timedelta(7 * week)},{code},1", file=jobs)
+
+Run `tmp/main parts.csv jobs.csv --max-weight 52 --max-value 20000`.
+
+- **Right:** the 52 CHEAP parts, which complete 52 jobs and are worth **520.00**. No kit completes more, and the least value comes next. The program finds this kit itself with `--max-value 520`, or with an empty van.
+- **It gave:** 52 jobs for **3560.00**, or 3180.00 with `--tries 3000000`.
+
+This input is built to have many ties, but mixed jobs show it too. Run `test/make_depot.py 500 4 25 5` in an empty folder, and round each weight to 0.1 kg, but not to 0. With `--max-weight 100 --max-value 1000000`, 59 jobs take **5337.91**. With `--max-value 4000`, they take **3831.31**. That was the worst of 30 such runs. With a year of jobs, the worst excess seen was 14%, with weights in whole kilograms, and 5% with weights to the gram.
+
+### Bug 5: with a maker's whole catalogue and nothing to spend, a van's run takes minutes
+From the project's top:
+
+    { cat example/parts.csv; seq 300000 | sed 's/.*/X&,Other,1,10,/'; } > tmp/parts.csv
+    tmp/main tmp/parts.csv example/jobs.csv --max-weight 12 --max-value 400 \
+      --van example/van.csv --max-spend 0
+
+- **Right:** a few seconds. There are 11 jobs, and neither they nor the van have any of the added parts. Without the van it takes **6 seconds**, and README.md says that a van's run takes "up to about three times" as long. With `--tries 0` it prints the same report in 5.
+- **It took:** **130 seconds**, and 176 on another run, to say that there's nothing to load or unload.
+
+With 100,000 added parts it's 21 seconds against 1.8, and with 20,000 it's 3.6 against 0.5. With 100,000 added to a year of drawn jobs, and a van of just the safety items, it's 33 against 4.5. At that size, a budget that could buy more than the safety items took at most 3.4 times as long as the plain run.
+
+### For the owner to decide
+These follow the five above.
+
+6. **An edit to the van file during a run is lost.** With `--van van.csv --save van.csv`, a row `PUMP,1` that was added a second into the run was saved over, with no warning. The pump is then in neither the file nor the parts to unload. Should the save be refused if the file has changed?
+7. **`--save out.txt > out.txt` loses the report,** and exits with 0. The file has just the kit, so the lists to load and unload are gone. Should that be refused?
+8. **A budget is spent less well on ten years of jobs, when the other limits are loose.** After `test/make_depot.py 500 520 40 6`, an empty van with `--max-weight 100000 --max-value 10000000 --max-spend 3000` completes 5369 jobs. With `--max-value 3000`, which rules out no kit that it can afford, it completes 5591, but takes 235 seconds in place of 21. Is 4% of the jobs a fair price for that? In 38 other runs, set against one with no van and the budget as its value limit, it was at most 2.3% short, and with a year of 1,300 jobs at most 2 jobs.
+9. **Without the folder main.foreign, it exits with 2,** which README.md gives for bad input, and not with 4. The message is clear, but a script would blame the input.
+
+### What else was tried, and was right
+- 298 vans with a budget, 2 to 5 parts and a year of jobs, against every useful kit. All had the most jobs and the least spend.
+- Input from pipes, the report piped back in as a van, the files in the wrong order, a file joined to itself, rows with a cell too many or too few, and lines that end in CR alone. Each was read rightly or refused with a clear message.
+- A `--save` name that became a link to the jobs file during the run, eight runs saving to one file at once, and TERM, HUP and KILL during the search. No file was damaged, and no Python was left running.
+- A van_stock.py or collections.py in the current folder, a wrong PYTHONPATH or PYTHONHOME, an empty environment, closed standard streams, and the program moved or reached through a link.
+- Names with escapes, tabs, direction marks and U+2028, in the report and through a save, and a week that spans New Year.
