@@ -1,8 +1,7 @@
 # Notes
 
 ## Open questions
-- What should the old kit be when the old module stocks more of a part than its `max_stock`? The old module knows nothing of the column, so its kit may complete more jobs than any that the van may hold, and then rules 1 and 4 couldn't both be kept. For now, the units over `max_stock` are crossed off the old kit, and nothing takes their place. Showing it uncut would mean giving up rule 4.
-- What should happen when a safety item's `required` is above its `max_stock`? No kit can keep both rules 1 and 2. For now, the run prints no list, names the part and exits with 1, as when the safety items break any other limit.
+None.
 
 ## Rules that must always hold
 1. The new kit, printed or saved, is never past the weight limit, the value limit or any part's `max_stock`, whatever the van held.
@@ -13,6 +12,8 @@
 6. Loading and unloading just what's listed turns the van's stock into the new kit, and the spend never passes its limit.
 7. With `--van`, the new kit completes no fewer jobs than the same run's without `--van` and `--max-spend`, whenever that kit can be afforded.
 8. A saved kit reads back as exactly that kit. It's never saved over the parts file or the jobs file, and a run that fails leaves an existing file as it was.
+9. A parts file whose only heading for the limit differs from `max_stock` in capitals, spaces or punctuation never gives a kit that ignores that column.
+10. The same input always gives the same kit.
 
 ## Other rules
 - legacy/van_stock.py is the old module. There's no other.
