@@ -609,6 +609,63 @@ test "a bad max_stock is refused, with its file and line" with scenarios {
   })
 }
 
+fn write_gas_depot(headings: Str, gas_limits: Str, seal_limits: Str) {
+  write_file(
+    "parts",
+    """
+      part,name,weight_kg,value,required,{headings}
+      GAS,Part GAS,4.5,30,,{gas_limits}
+      SEAL,Part SEAL,0.1,4,,{seal_limits}
+      """,
+  )
+  write_file(
+    "jobs",
+    """
+      job,date,part,quantity
+      1,2026-01-05,GAS,1
+      1,2026-01-05,SEAL,1
+      2,2026-01-06,GAS,2
+      3,2026-01-07,SEAL,2
+      """,
+  )
+}
+
+test "no list is printed or saved if the heading max_stock is misspelled" with scenarios {
+  heading = each("Max Stock", "maxstock")
+  with_example(() => {
+    write_gas_depot(heading, "1", "")
+    expect spares("--max-weight 20 --max-value 200 --save next")
+      == refused(2, "parts: the heading \"{heading}\" has to be spelled max_stock, on line 1")
+    expect read_file("next") is none
+  })
+}
+
+test "beside a real max_stock, a heading that looks like it is ignored" with scenarios {
+  with_example(() => {
+    write_gas_depot("max_stock,Max Stock", "1,0", ",0")
+    expect spares("--max-weight 20 --max-value 200") == CommandResult {
+      stdout: """
+        Parts to stock: 2
+        Part  Stock  Was  Required  Name
+        GAS       1    1            Part GAS
+        SEAL      3    3            Part SEAL
+
+        Parts no longer stocked: none
+
+                 Completed on first visit  Weight (kg)   Value
+        Old kit                    2 of 3        4.800   42.00
+        New kit                    2 of 3        4.800   42.00
+        Limit                                   20.000  200.00
+
+        Jobs won: none
+
+        Jobs lost: none
+
+        """,
+    }
+  })
+}
+
 test "no list is printed or saved if a safety item is over its own max_stock" with scenarios {
   options = each("", " --van van", " --van van --max-spend 0")
   with_example(() => {
