@@ -39,6 +39,72 @@ test "a max_stock column that's all blank is the same as none" {
     == read_parts(parts_file)
 }
 
+const non_letters: List<Text> = [
+  " ",
+  "_",
+  "-",
+  ".",
+  ",",
+  "\"",
+  "(",
+  "2",
+  "\t",
+  "\u{a0}",
+  "\u{2013}",
+  "\u{200b}",
+  "\u{feff}",
+]
+
+// The letters of max_stock in either case, with other characters put in anywhere.
+data Spelling { capitals: [Bool; 8], insertions: List<(u8, u8)> }
+
+fn Spelling.heading(self) -> Text {
+  var pieces = List<Text>()
+  for at, letter in "maxstock".char_list() {
+    pieces.push(if @capitals[at] { "{letter}".upper_ascii() } else { "{letter}" })
+  }
+
+  for (position, pick) in @insertions {
+    pieces.insert(position % (pieces.size + 1), non_letters[pick % non_letters.size])
+  }
+
+  pieces.join("")
+}
+
+fn with_column(text: Str, position: u8, heading: Str, cell: Str) -> Text {
+  var writer = csv.Writer.for_programs(','), rows = csv.rows(text, ',')
+  for at, edit row in rows {
+    row.insert(position % (row.size + 1), if at == 0 { heading } else { cell })
+    writer.write_row(row)
+  }
+
+  writer.take_text()
+}
+
+test "however its heading is capitalized, spaced or punctuated, a limit is never ignored" (
+  spelling: Spelling,
+  position: u8,
+) {
+  parts = read_parts(with_column(parts_file, position, spelling.heading(), "1")) catch e {
+    expect "{e}".contains("has to be spelled max_stock")
+    return
+  }
+
+  expect parts.map(part => part.max_stock) == [1, 1]
+}
+
+test "beside a real max_stock, no other spelling of it counts" (spelling: Spelling, position: u8) {
+  if column_name(spelling.heading()) == "max_stock" { return }
+
+  text = with_column(parts_file, 4, " MAX_STOCK", "1")
+  expect read_parts(with_column(text, position, spelling.heading(), "0")) == read_parts(text)
+}
+
+test "a heading with other letters isn't taken for max_stock" {
+  heading = each("max", "max_stok", "maximum stock", "max stock (kg)", "max stock\u{e9}")
+  expect read_parts(with_column(parts_file, 4, heading, "0")) == read_parts(parts_file)
+}
+
 fn max_stock_problem(cell: Str) -> Text {
   parts_problem("part,weight_kg,value,required,max_stock\na,1,1,,\nb,1,1,,{cell}")
 }
