@@ -133,6 +133,29 @@ fn check_one_line_a_row(text: Str) {
   }
 }
 
+// The column is optional, so under a heading such as `Max Stock` its limits would be ignored.
+// Beside the real column, that heading may be the warehouse's own.
+fn check_max_stock_heading(text: Str) {
+  var header = csv.reader(text, ',')
+  _ = header.next()
+  if header.row.any(heading => column_name(heading) == "max_stock") { return }
+
+  heading = header.row.first_where(heading => lowercase_letters(heading) == "maxstock") else return
+  fail BadLine {
+    line: header.line,
+    problem: "the heading \"{heading}\" has to be spelled max_stock",
+  }
+}
+
+fn lowercase_letters(text: Str) -> Text {
+  var letters = ""
+  for char in text.chars {
+    if unicode.is_letter(char) { letters.push_char(char) }
+  }
+
+  unicode.lower(letters)
+}
+
 pub fn read_parts(text: Str) -> List<Part> {
   // No part is left out, so no safety item is.
   claim if succeeds {
@@ -142,6 +165,7 @@ pub fn read_parts(text: Str) -> List<Part> {
   claim if succeeds { has_unique_codes(result) }
 
   check_one_line_a_row(text)
+  check_max_stock_heading(text)
   numbered = number_other_columns(text, part_columns + optional_part_columns)
   var reader = open(numbered, part_columns)
   var parts = List<Part>(), codes = Set<Text>()
