@@ -40,6 +40,17 @@ pub data Score {
   moved: i128 = 0,
 }
 
+// How far each number has changed.
+pub fn Score.since(self, before: Score) -> Score {
+  Score {
+    completed: @completed - before.completed,
+    grams: @grams - before.grams,
+    cents: @cents - before.cents,
+    spent: @spent - before.spent,
+    moved: @moved - before.moved,
+  }
+}
+
 pub type Van {
   pub readonly score: Score = Score {},
   // The jobs and uses that changes have looked at, as a measure of time.

@@ -1,0 +1,83 @@
+// How a search judges a kit: by the limits and the order of preference, or by prices that let it
+// trade jobs against the room that they take.
+import ./kits { Kit, Limits, Refit }
+import ./records { Records }
+import ./van { Score, Van }
+
+// How far past a limit a search may go. Without this, a common repair that can't fit would drive
+// the price up until nothing else was worth carrying.
+const overload_percent = 10
+
+// Over one round, a price can change by a factor of e to this power.
+const price_travel = 100.0
+
+// `refit` is the real van that the kit is for, if there is one.
+pub data Goal { limits: Limits, refit: Refit? }
+
+pub fn Goal.van(self, records: Records, kit: Kit) -> Van { Van(records, kit, @refit?.stock) }
+
+fn Goal.max_spend(self) -> Int? { @refit?.max_spend?.units }
+
+pub fn Goal.allows(self, score: Score, extra_percent: Int = 0) -> Bool {
+  is_within(score.grams, @limits.weight.units, extra_percent)
+    and is_within(score.cents, @limits.value.units, extra_percent)
+    and (@max_spend() is not some(most) or is_within(score.spent, most, extra_percent))
+}
+
+pub fn Goal.nearly_allows(self, score: Score) -> Bool { @allows(score, overload_percent) }
+
+fn is_within(amount: Int, limit: Int, extra_percent: Int) -> Bool {
+  i128(amount) * 100 <= i128(limit) * (100 + extra_percent)
+}
+
+// More jobs come first, then less spend, less value and less weight. With no real van, the spend is
+// just the value.
+pub fn is_better(a: Score, b: Score) -> Bool {
+  (-a.completed, a.spent, a.cents, a.grams) < (-b.completed, b.spent, b.cents, b.grams)
+}
+
+// What one gram or one cent costs, in jobs.
+type Price { limit: Int, per_unit: F64, lowest: F64, highest: F64, step: F64 }
+
+// At the lowest price a whole vanload costs next to nothing, and at the highest one unit costs
+// more than all the jobs.
+fn Price.new(limit: Int, jobs: Int, tries: Int) -> Price {
+  vanload = F64(limit) + 1.0
+  Price {
+    limit,
+    per_unit: F64(jobs) / 10.0 / vanload,
+    lowest: 0.01 / vanload,
+    highest: F64(jobs) + 1.0,
+    step: 1.0 + price_travel / (F64(tries) + price_travel),
+  }
+}
+
+fn Price.adjust(edit self, load: Int) {
+  changed = if load > @limit { @per_unit * @step } else { @per_unit / @step }
+  @per_unit = changed.clamp(@lowest, @highest)
+}
+
+pub type Prices { weight: Price, value: Price, spend: Price? }
+
+// They're to be adjusted once for each of the tries.
+pub fn Prices.new(goal: Goal, jobs: Int, tries: Int) -> Prices {
+  Prices {
+    weight: Price(goal.limits.weight.units, jobs, tries),
+    value: Price(goal.limits.value.units, jobs, tries),
+    spend: goal.max_spend().map(most => Price(most, jobs, tries)),
+  }
+}
+
+// The jobs that a change wins, less the price of what it adds.
+pub fn Prices.gain(self, change: Score) -> F64 {
+  F64(change.completed)
+    - @weight.per_unit * F64(change.grams)
+    - @value.per_unit * F64(change.cents)
+    - (@spend?.per_unit else 0.0) * F64(change.spent)
+}
+
+pub fn Prices.adjust(edit self, score: Score) {
+  @weight.adjust(score.grams)
+  @value.adjust(score.cents)
+  if edit @spend is some(price) { price.adjust(score.spent) }
+}
