@@ -157,6 +157,7 @@ pub fn Van.spare_parts(self) -> List<Size> {
 pub fn Van.add_bundle(edit self, job: Size) {
   require not @completes(job)
 
+  start = @mark()
   for at in 0..@visits[job].needs.size {
     need = @visits[job].needs[at]
     enough = @uses[need.use].used + need.quantity
@@ -164,23 +165,23 @@ pub fn Van.add_bundle(edit self, job: Size) {
     if count > @stock[need.part].count { @change_count(need.part, count) }
   }
 
-  @settle()
+  @settle(start)
 }
 
 // Gives up the jobs that depend on the last unit of a part, and removes all that only they used.
 pub fn Van.remove_bundle(edit self, part: Size) {
   require @can_spare(part)
 
-  @change_count(part, @stock[part].count - 1)
-  @settle()
+  @add_units(part, -1)
 }
 
 // A negative number unloads them.
 pub fn Van.add_units(edit self, part: Size, units: Int) {
   require units >= -@spare_units(part)
 
+  start = @mark()
   @change_count(part, @stock[part].count + units)
-  @settle()
+  @settle(start)
 }
 
 pub fn Van.keep(edit self) {
@@ -189,9 +190,19 @@ pub fn Van.keep(edit self) {
 }
 
 // Goes back to the kit that was last kept.
-pub fn Van.undo(edit self) {
-  while @old_counts.pop() is some((part, count)) { @load(part, count) }
-  while @flipped_jobs.pop() is some(job) {
+pub fn Van.undo(edit self) { @undo_to(Mark { counts: 0, flips: 0 }) }
+
+// A point among the changes that aren't kept yet. It lasts until they're kept, or undone past it.
+pub type Mark { counts: Size, flips: Size }
+
+pub fn Van.mark(self) -> Mark { Mark { counts: @old_counts.size, flips: @flipped_jobs.size } }
+
+pub fn Van.undo_to(edit self, mark: Mark) {
+  while @old_counts.size > mark.counts and @old_counts.pop() is some((part, count)) {
+    @load(part, count)
+  }
+
+  while @flipped_jobs.size > mark.flips and @flipped_jobs.pop() is some(job) {
     edit visit = @visits[job]
     visit.is_completed = not visit.is_completed
     sign = if visit.is_completed { 1 } else { -1 }
@@ -240,13 +251,14 @@ fn Van.change_count(edit self, part: Size, count: Int) {
   }
 }
 
-fn Van.settle(edit self) {
+// Finishes the change that began at `start`.
+fn Van.settle(edit self, start: Mark) {
   @work += change_work
   while @stale_weeks.pop() is some(week) { @replay_week(week) }
 
   // Only a part whose count changed, or that a lost job used, can have units to spare.
-  for at in 0..@old_counts.size { @unload_unused(@old_counts[at].0) }
-  for at in 0..@flipped_jobs.size {
+  for at in start.counts..@old_counts.size { @unload_unused(@old_counts[at].0) }
+  for at in start.flips..@flipped_jobs.size {
     job = @flipped_jobs[at]
     if @completes(job) { continue }
     for need in 0..@visits[job].needs.size { @unload_unused(@visits[job].needs[need].part) }

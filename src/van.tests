@@ -29,7 +29,7 @@ test "changes to a part that no job needs don't pile up in the undo log" {
   expect van.kit()[1] == 10 and van.old_counts.size == 10
 }
 
-type Step = add(u8) | remove(Few) | put_back(Few) | keep | undo
+type Step = add(u8) | remove(Few) | put_back(Few) | keep | undo | mark | undo_to_mark
 
 test "after any changes, the van agrees with the plain replay" (
   small: SmallDepot,
@@ -48,7 +48,7 @@ test "after any changes, the van agrees with the plain replay" (
     List.filled_by(4, part => real_stock.map(counts => counts[part]) else 0),
   )
   var van = if real_stock is none { Van(records, start) } else { Van.keeping(records, start, held) }
-  var kept = van.kit()
+  var kept = van.kit(), marks = List<(Mark, Kit)>()
   expect replay(kept, records.weeks) == replay(start, records.weeks)
 
   for step in steps {
@@ -59,10 +59,17 @@ test "after any changes, the van agrees with the plain replay" (
       :keep => {
         van.keep()
         kept = van.kit()
+        marks.clear()
       }
       :undo => {
         van.undo()
         expect van.kit() == kept
+        marks.clear()
+      }
+      :mark => marks.push((van.mark(), van.kit()))
+      :undo_to_mark => if marks.pop() is some((mark, marked)) {
+        van.undo_to(mark)
+        expect van.kit() == marked
       }
     }
 
