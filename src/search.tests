@@ -134,6 +134,27 @@ test "a big repair doesn't displace a kit that's just as good" {
   expect improve(depot("a b|a b"), room_for(1), start, 5000).kit == start
 }
 
+// A year of the same jobs each week, where B stands for the big repair and S for the small one.
+fn service_round(parts: [Part], order: Str, big: Str, small: Str) -> Records {
+  week = order.char_list().map(kind => if kind == 'B' { big } else { small }).join(" ")
+  Records { parts, weeks: samples.weeks(List.filled(52, week).join("|")) }
+}
+
+test "less than a max_stock is carried, if one big job would take it all from three small ones" {
+  parts = [Part { ..new_part("OIL", 1, 10), max_stock: 4 }, new_part("SEAL", 1, 10)]
+  records = service_round(parts, "BBBSBBSS", "aaaab", "abbbb")
+  expect stock_list(records, Limits { weight: 100, value: 1000 }) == ["3 x OIL", "12 x SEAL"]
+}
+
+test "more weight doesn't let one big job take the place of two small ones" {
+  parts = [new_part("OIL", 5, 10), new_part("FILTER", 0.5, 100), new_part("HOSE", 2, 20)]
+  records = service_round(parts, "BSBBBSSB", "aaaab", "accb")
+  expect stock_list(records, Limits {
+    weight: Kilograms.units(1000 * each(29, 32, 35)),
+    value: 1000,
+  }) == ["3 x OIL", "3 x FILTER", "6 x HOSE"]
+}
+
 test "a search with a pace skips tries to keep to it" {
   records = depot("ab bc a cd b de ef a|".repeat(50) + "a")
   free = improve(records, room_for(9), nothing, 2000)
