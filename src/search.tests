@@ -181,6 +181,34 @@ test "on a small depot, it finds as good a kit as trying every one" (small: Smal
   expect rank(kit, records, small.limits()) == best_rank(records, small.limits())
 }
 
+// One week of a service round, with two or three repairs that all need the first of three parts. It
+// runs out because of its max_stock or the weight limit.
+fn draw_round(seed: Int) -> (Records, Limits) {
+  var rng = random.new(u64(seed))
+  var parts = List.filled_by(3, _ => {
+    new_part("part", Kilograms.units(1 + rng.below(5)), Money.units(1 + rng.below(100)))
+  })
+
+  repairs = List.filled_by(2 + rng.below(2), _ => {
+    "a".repeat(1 + rng.below(4)) + "b".repeat(rng.below(5)) + "c".repeat(rng.below(3))
+  })
+
+  week = List.filled_by(8, _ => repairs[rng.below(repairs.size)]).join(" ")
+  has_max_stock = rng.below(2) == 0
+  if has_max_stock { parts[0].max_stock = 2 + rng.below(7) }
+
+  weight = Kilograms.units(if has_max_stock { 1000 } else { 10 + rng.below(60) })
+  (Records { parts, weeks: samples.weeks(week) }, Limits { weight, value: 1000 })
+}
+
+// Every week goes the same way, so the best kit for one of them is the best for the year.
+test "for a year of the same jobs each week, it completes as many as the best of every kit" {
+  (week, limits) = draw_round(each(0..200))
+  year = Records { ..week, weeks: List.filled(52, week.weeks[0]) }
+  kit = improve(year, limits, [0, 0, 0], 10_000).kit
+  expect rank(kit, week, limits).0 == best_rank(week, limits)?.0
+}
+
 test "however few the tries, the kit is no worse than the start, and has no unit to spare" (
   small: SmallDepot,
   extra: [Few; 4],
