@@ -51,3 +51,5 @@ pub fn Records.jobs(self) -> List<Job> {
 
   @weeks.flat_map(week => week.jobs)
 }
+
+pub fn Records.job_count(self) -> Int { @weeks.sum(week => week.jobs.size) }

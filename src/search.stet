@@ -8,12 +8,14 @@
 // no room to put it back. So the search is run again with the best of the big repairs required.
 //
 // For a real van with a spend limit, the spend has a price too, and a repair may be big for that.
+//
+// Last, the best kit is polished, by changes that one bundle at a time can't make.
 import random
 import ./big_repairs
 import ./judging { Goal, Prices, is_better }
 import ./kits { Kit, Limits, Refit }
-import ./records { Count, Job, Records }
-import ./van { Van }
+import ./polishing
+import ./records { Count, Records }
 
 // A temperature is about how many jobs a try may lose and still be kept.
 const warm = 0.5
@@ -24,7 +26,8 @@ const cold = 0.05
 const big_repair_percent = 60
 const trial_percent = 3
 
-// `work` is a measure of the time that the search took, which is the same on every run.
+// `work` is a measure of the time that the tries took, which is the same on every run. Polishing
+// adds a fixed share to it.
 pub data Found { kit: Kit, work: Int }
 
 // `pace` is the most work that the tries may take on average.
@@ -46,7 +49,8 @@ pub fn improve(
     if is_better(van.score, best.score) { best = van }
   }
 
-  Found { kit: best.kit(), work: search.work }
+  kit = polishing.polish(records, search.goal, best.kit(), tries, search.work)
+  Found { kit, work: search.work }
 }
 
 // Gives each common, big repair a short trial, and the rest of the tries to the one that did best.
@@ -73,7 +77,7 @@ fn fill(records: Records, edit search: Search, tries: Int) -> Kit {
 // Adds a missed job's bundle, removes another if the van is then over a limit, and keeps only what
 // makes the kit better. There has to be a job.
 fn swap_bundles(records: Records, edit search: Search, start: Kit, tries: Int) -> Kit {
-  jobs = records.weeks.sum(week => week.jobs.size)
+  jobs = records.job_count()
   var van = search.goal.van(records, start), rng = random.new(1)
   var spare = van.spare_parts()
   for done in 0..tries {
@@ -123,16 +127,16 @@ fn anneal(
   first_temperature: F64,
   last_temperature: F64,
 ) -> Kit {
-  jobs = records.jobs()
+  jobs = records.job_count()
   var van = search.goal.van(records, start), rng = random.new(1)
   var best = van.kit(), best_score = van.score
-  var prices = Prices(search.goal, jobs.size, tries)
-  if jobs.is_empty() { return best }
+  var prices = Prices(search.goal, jobs, tries)
+  if jobs == 0 { return best }
 
   for done in 0..tries {
     if not van.is_behind(done, search.pace) {
       before = van.score
-      change_a_bundle(edit van, jobs, edit rng)
+      if van.draw_move(rng.below(jobs), edit rng) is some(move) { van.make(move) }
       after = van.score
       if search.goal.allows(after) and is_better(after, best_score) {
         best = van.kit()
@@ -151,13 +155,4 @@ fn anneal(
 
   search.work += van.work
   best
-}
-
-// Picks a job. If it's missed, adds its bundle, and otherwise removes that of one of its parts.
-fn change_a_bundle(edit van: Van, jobs: [Job], edit rng: random.Rng) {
-  job = rng.below(jobs.size)
-  if not van.completes(job) { return van.add_bundle(job) }
-
-  part = rng.choice(jobs[job].needs.keys()) else return
-  if van.can_spare(part) { van.remove_bundle(part) }
 }

@@ -1,5 +1,5 @@
 import ./comparison
-import ./records { Kilograms, Money, Part, Value, Weight }
+import ./records { Job, Kilograms, Money, Part, Value, Weight }
 import ./replay { replay }
 import ./samples { Few, SmallDepot, depot, room_for }
 

@@ -5,6 +5,7 @@
 //
 // It may be set against the stock that a real van holds, and then it also counts what has to be
 // loaded and unloaded. That stock and the first kit have to be within each part's max_stock.
+import random
 import ./kits { Kit }
 import ./records { Job, Records }
 
@@ -150,6 +151,38 @@ pub fn Van.unloaded_parts(self) -> List<Size> {
 
 pub fn Van.spare_parts(self) -> List<Size> {
   List.filled_by(@stock.size, part => Size(part)).filter(part => @can_spare(part))
+}
+
+// The parts that any job asks for.
+pub fn Van.needed_parts(self) -> List<Size> {
+  List.filled_by(@stock.size, part => Size(part)).filter(part => not @stock[part].uses.is_empty())
+}
+
+// Draws a job that shares a part with one that was won or lost since the kit was last kept. Half of
+// the time, it's from the same week.
+pub fn Van.draw_rival(self, edit rng: random.Rng) -> Size? {
+  job = try rng.choice(@flipped_jobs)
+  need = try rng.choice(@visits[job].needs)
+  use = if rng.below(2) == 0 { need.use } else { try rng.choice(@stock[need.part].uses) }
+  rng.choice(@uses[use].jobs)
+}
+
+pub type Move = add_bundle(job: Size) | remove_bundle(part: Size)
+
+// If the job is missed, the move adds its bundle, and otherwise it removes that of one of its
+// parts.
+pub fn Van.draw_move(self, job: Size, edit rng: random.Rng) -> Move? {
+  if not @completes(job) { return :add_bundle(job) }
+
+  need = try rng.choice(@visits[job].needs)
+  if @can_spare(need.part) { :remove_bundle(need.part) } else { none }
+}
+
+pub fn Van.make(edit self, move: Move) {
+  match move {
+    :add_bundle(job) => @add_bundle(job)
+    :remove_bundle(part) => @remove_bundle(part)
+  }
 }
 
 // Adds all that a missed job lacks, on top of what the rest of its week uses. A part stops at its

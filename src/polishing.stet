@@ -1,0 +1,142 @@
+// Improves on the kit that the search has found.
+//
+// A job may take what several later ones needed. Then the way to a better kit starts by giving that
+// job up, perhaps in every week, and annealing seldom accepts such a loss. So a rebuild cuts a
+// part, refills the van around the jobs that this affects, and is only judged as a whole.
+import random
+import ./judging { Goal, Prices, is_better }
+import ./kits { Kit }
+import ./records { Count, Records }
+import ./van { Move, Score, Van }
+
+// `percent` is the round's work as a share of the search's, and `rebuild_percent` is the share of
+// that which goes to rebuilds. The temperature falls from `warm` to `cold`.
+table Round | percent: Int | rebuild_percent: Int | warm: F64 | cold: F64 {
+  more_jobs | 15           | 40                   | 0.2       | 0.01
+}
+
+// A round adjusts its prices and its temperature once for this many of the search's tries.
+const tries_per_tick = 16
+
+// The work of drawing a move, whether or not it's then made.
+const draw_work = 15
+
+// `start` has to be within the limits, and the result is too, and no worse. `tries` and `work` are
+// those of the search that found it.
+pub fn polish(records: Records, goal: Goal, start: Kit, tries: Count, work: Int) -> Kit {
+  ticks = tries / tries_per_tick
+  if ticks == 0 or records.job_count() == 0 { return start }
+
+  var best = start
+  for round in Round.all {
+    var walk = Walk(records, goal, best, ticks)
+    walk.run(round, ticks, work / 100 * round.percent)
+    best = walk.best
+  }
+
+  best
+}
+
+// A van that's changed at random, and the best kit within the limits that it has held.
+type Walk {
+  goal: Goal,
+  jobs: Int,
+  needed_parts: List<Size>,
+  van: Van,
+  prices: Prices,
+  rng: random.Rng,
+  best: Kit,
+  best_score: Score,
+  draws: Int = 0,
+}
+
+fn Walk.new(records: Records, goal: Goal, start: Kit, ticks: Int) -> Walk {
+  van = goal.van(records, start)
+  jobs = records.job_count()
+  Walk {
+    goal,
+    jobs,
+    needed_parts: van.needed_parts(),
+    prices: Prices(goal, jobs, ticks),
+    rng: random.new(1),
+    best: van.kit(),
+    best_score: van.score,
+    van,
+  }
+}
+
+fn Walk.work(self) -> Int { @van.work + draw_work * @draws }
+
+fn Walk.run(edit self, round: Round, ticks: Int, work: Int) {
+  var rebuild_work = 0
+  for tick in 0..ticks {
+    temperature = round.warm * (round.cold / round.warm).pow(F64(tick) / F64(ticks))
+    while @work() < work / ticks * (tick + 1) {
+      done = @work()
+      least_gain = temperature * @rng.float().ln()
+      @draws += 1
+      if 100 * rebuild_work <= round.rebuild_percent * done {
+        @rebuild(least_gain)
+        rebuild_work += @work() - done
+      } else {
+        @try_move(least_gain)
+      }
+    }
+
+    @prices.adjust(@van.score)
+  }
+}
+
+fn Walk.remember_if_best(edit self) {
+  if is_better(@van.score, @best_score) and @goal.allows(@van.score) {
+    @best = @van.kit()
+    @best_score = @van.score
+  }
+}
+
+// Whether the changes since the van had this score are worth keeping.
+fn Walk.accepts(self, before: Score, least_gain: F64) -> Bool {
+  @goal.nearly_allows(@van.score) and @prices.gain(@van.score.since(before)) > least_gain
+}
+
+fn Walk.try_move(edit self, least_gain: F64) {
+  move = @van.draw_move(@rng.below(@jobs), edit @rng) else return
+  before = @van.score
+  @van.make(move)
+  @remember_if_best()
+  if @accepts(before, least_gain) { @van.keep() } else { @van.undo() }
+}
+
+fn Walk.rebuild(edit self, least_gain: F64) {
+  part = @rng.choice(@needed_parts) else return
+  if not @van.can_spare(part) { return }
+
+  before = @van.score
+  spare = @van.spare_units(part)
+  cut = 1 + @rng.below(1 + @rng.below(spare))  // Small cuts are the likeliest.
+  @van.add_units(part, -cut)
+  @remember_if_best()
+  @refill(part, spare - cut)
+  if @accepts(before, least_gain) { @van.keep() } else { @van.undo() }
+}
+
+// Makes each drawn move that gains without taking the part above `most_spare`, until from 4 to 32
+// in a row don't.
+fn Walk.refill(edit self, part: Size, most_spare: Int) {
+  patience = 4 << @rng.below(4)
+  var failures = 0
+  while failures < patience and @van.draw_rival(edit @rng) is some(job) {
+    @draws += 1
+    failures += 1
+    move = @van.draw_move(job, edit @rng) else continue
+    before = @van.score
+    mark = @van.mark()
+    @van.make(move)
+    @remember_if_best()
+    if @van.spare_units(part) <= most_spare and @accepts(before, 0.0) {
+      failures = 0
+    } else {
+      @van.undo_to(mark)
+    }
+  }
+}
