@@ -1,5 +1,5 @@
 import ./comparison
-import ./records { Job, Kilograms, Money, Part, Value, Weight }
+import ./records { Job, Kilograms, Money, Part, Value, Week, Weight }
 import ./replay { replay }
 import ./samples { Few, SmallDepot, depot, room_for }
 
@@ -153,6 +153,49 @@ test "more weight doesn't let one big job take the place of two small ones" {
     weight: Kilograms.units(1000 * each(29, 32, 35)),
     value: 1000,
   }) == ["3 x OIL", "3 x FILTER", "6 x HOSE"]
+}
+
+// Each week has a job for each of its `choices`, which needs that part and one of each in `shared`.
+fn one_off_jobs(shared: [Part], choices: [List<Part>]) -> Records {
+  var records = Records { parts: shared, weeks: [] }
+  blank = samples.weeks("a")[0].jobs[0]
+  for week in choices {
+    var jobs = List<Job>()
+    for part in week {
+      var job = Job { ..blank, needs: Map() }
+      for at in 0..shared.size { job.needs[at] = 1 }
+      job.needs[records.parts.size] = 1
+      records.parts.push(part)
+      jobs.push(job)
+    }
+
+    records.weeks.push(Week { jobs })
+  }
+
+  records
+}
+
+fn dear_then_cheap(weight: Weight) -> List<List<Part>> {
+  List.filled_by(52, at => [new_part("DEAR{at}", weight, 200), new_part("CHEAP{at}", weight, 10)])
+}
+
+fn cheap_parts() -> List<Text> { List.filled_by(52, at => "1 x CHEAP{at}") }
+
+fn gas() -> Part { Part { ..new_part("GAS", 4.5, 30), max_stock: 1 } }
+
+test "with room for half of the jobs, the cheap half is chosen" {
+  records = one_off_jobs([], dear_then_cheap(1))
+  expect stock_list(records, Limits { weight: 52, value: 20_000 }) == cheap_parts()
+}
+
+test "with a max_stock for half of the jobs, the cheap half is chosen, and bought for a van" {
+  records = one_off_jobs([gas()], dear_then_cheap(0.5))
+  limits = Limits { weight: 200, value: 20_000 }
+  expect stock_list(records, limits) == ["1 x GAS"] + cheap_parts()
+
+  empty = Refit { stock: kits.safety_kit(records.parts) }
+  chosen = comparison.compare_with_van(records, limits, empty, 300_000).chosen
+  expect completed(chosen.kit, records) == 52 and chosen.load.value == 550
 }
 
 test "a search with a pace skips tries to keep to it" {

@@ -26,3 +26,6 @@ def new_kit(depot, column, cell, max_weight, max_value):
 max_stocks = [8, 8, 4, 6, 2, "", "", 2]
 jobs, value = new_kit("8 52 25 164", "max_stock", lambda at, _: max_stocks[at], 500, 50_000)
 assert jobs >= 0.98 * 279, (jobs, value)
+
+jobs, value = new_kit("500 4 25 5", "weight_kg", lambda _, row: max(round(float(row["weight_kg"]), 1), 0.1), 100, 1_000_000)
+assert jobs > 59 or (jobs == 59 and value <= 1.02 * 3831.31), (jobs, value)
