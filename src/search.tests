@@ -245,11 +245,40 @@ fn draw_round(seed: Int) -> (Records, Limits) {
 }
 
 // Every week goes the same way, so the best kit for one of them is the best for the year.
-test "for a year of the same jobs each week, it completes as many as the best of every kit" {
+test "for a year of the same jobs each week, it finds as good a kit as trying every one" {
   (week, limits) = draw_round(each(0..200))
   year = Records { ..week, weeks: List.filled(52, week.weeks[0]) }
   kit = improve(year, limits, [0, 0, 0], 10_000).kit
-  expect rank(kit, week, limits).0 == best_rank(week, limits)?.0
+  expect rank(kit, week, limits) == best_rank(week, limits)
+}
+
+test "with room for one job a week, the kit is within 2% of the cheapest, however near the values" {
+  (spread, has_gas, has_van) = (each(100, 1000, 20_000), each(false, true), each(false, true))
+  var rng = random.new(u64(each(0..3)))
+  choices = List.filled_by(52, _ => {
+    List.filled_by(3, _ => new_part("part", 1, Money.units(1000 + rng.below(spread))))
+  })
+
+  // The gas allows one job in each week, and the weight limit any 52.
+  values = choices.map(week => week.map(part => part.value.units).sorted())
+  least = if has_gas {
+    gas().value.units + values.sum(week => week[0])
+  } else {
+    values.flat_map(week => week).sorted()[..52].sum()
+  }
+
+  records = one_off_jobs(if has_gas { [gas()] } else { [] }, choices)
+  limits = Limits { weight: if has_gas { 1000 } else { 52 }, value: 1_000_000 }
+  empty = kits.safety_kit(records.parts)
+  kit = improve(
+    records,
+    limits,
+    empty,
+    300_000,
+    if has_van { Refit { stock: empty } } else { none },
+  ).kit
+  (missed, cents, _) = rank(kit, records, limits)
+  expect missed == 2 * 52 and 100 * cents <= 102 * least
 }
 
 test "however few the tries, the kit is no worse than the start, and has no unit to spare" (

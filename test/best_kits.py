@@ -3,7 +3,8 @@
 
 A depot has one group of a few parts or many such groups, and no job needs parts from two. So the
 best kit can be worked out exactly, by trying every stock of each group and then filling a knapsack.
-The program has to complete at least 98% of the jobs that that kit does.
+The program has to complete at least 98% of the jobs that that kit does. On average for each kind of
+depot, its kit has to be within 1% of the least value that completes as many jobs as it does.
 """
 import csv
 import datetime
@@ -131,13 +132,17 @@ def new_kit(groups, max_weight):
 
 
 def misses(kind, seed):
-    """Returns the share of the most jobs that's missed, with its words."""
+    """Returns the share of the most jobs that's missed, and the share of value to spare, each with its words."""
     groups, max_weight = draw_depot(kind, seed)
     completed, cents = new_kit(groups, max_weight)
     choices = [outcomes(group) for group in groups]
     most = max(done for done, _ in best_kits(choices, max_weight, 0))
-    assert completed <= most, (kind, seed)
-    return (most - completed) / max(most, 1), f"depot {seed} completes {completed} against {most}"
+    least = min(value for done, value in best_kits(choices, max_weight, most - completed) if done >= completed)
+    assert completed <= most and cents >= least, (kind, seed)
+    return (
+        ((most - completed) / max(most, 1), f"depot {seed} completes {completed} against {most}"),
+        ((cents - least) / max(least, 1), f"depot {seed} is worth {cents} cents against {least}"),
+    )
 
 
 if __name__ == "__main__":
@@ -147,9 +152,13 @@ if __name__ == "__main__":
         # Depots of one kind have about 8,000 jobs, so there are fewer of those.
         count = depots // 6 if kind == ("hundreds of parts", "the same jobs each week") else depots
         with ProcessPoolExecutor(4) as pool:
-            jobs = list(pool.map(misses, itertools.repeat(kind), range(count)))
+            jobs, values = zip(*pool.map(misses, itertools.repeat(kind), range(count)))
 
+        average = sum(extra for extra, _ in values) / count
         print(f"With {kind[0]} and {kind[1]}:")
         print(f"  {sum(short == 0 for short, _ in jobs)} of {count} complete the most jobs. At worst, {max(jobs)[1]}.")
-        failures += [(kind, words) for short, words in jobs if short > 0.02]
+        print(f"  {sum(extra == 0 for extra, _ in values)} have the least value. At worst, {max(values)[1]}.")
+        print(f"  On average, they're worth {average:.2%} more than their jobs need.")
+        if max(jobs)[0] > 0.02 or average > 0.01:
+            failures.append(kind)
     assert not failures, failures
