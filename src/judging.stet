@@ -57,7 +57,7 @@ fn Price.adjust(edit self, load: Int) {
   @per_unit = changed.clamp(@lowest, @highest)
 }
 
-pub type Prices { weight: Price, value: Price, spend: Price? }
+pub type Prices { weight: Price, value: Price, spend: Price?, jobs: Int, tries: Int }
 
 // They're to be adjusted once for each of the tries.
 pub fn Prices.new(goal: Goal, jobs: Int, tries: Int) -> Prices {
@@ -65,7 +65,15 @@ pub fn Prices.new(goal: Goal, jobs: Int, tries: Int) -> Prices {
     weight: Price(goal.limits.weight.units, jobs, tries),
     value: Price(goal.limits.value.units, jobs, tries),
     spend: goal.max_spend().map(most => Price(most, jobs, tries)),
+    jobs,
+    tries,
   }
+}
+
+// From now on, the price of spending rises until less than this is spent.
+pub fn Prices.aim_to_spend_under(edit self, cents: Int) {
+  price = @spend else Price(cents, @jobs, @tries)
+  @spend = Price { ..price, limit: cents - 1 }
 }
 
 // The jobs that a change wins, less the price of what it adds.

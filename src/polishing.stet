@@ -3,17 +3,28 @@
 // A job may take what several later ones needed. Then the way to a better kit starts by giving that
 // job up, perhaps in every week, and annealing seldom accepts such a loss. So a rebuild cuts a
 // part, refills the van around the jobs that this affects, and is only judged as a whole.
+//
+// Value has next to no price while its limit is loose, so nothing leads the search to the cheapest
+// of the kits with the most jobs. A second round prices the spend as if its limit were just under
+// the best kit's. A last one makes any rebuild that's better, by however little.
 import random
 import ./judging { Goal, Prices, is_better }
 import ./kits { Kit }
 import ./records { Count, Records }
 import ./van { Move, Score, Van }
 
-// `percent` is the round's work as a share of the search's, and `rebuild_percent` is the share of
-// that which goes to rebuilds. The temperature falls from `warm` to `cold`.
-table Round | percent: Int | rebuild_percent: Int | warm: F64 | cold: F64 {
-  more_jobs | 15           | 40                   | 0.2       | 0.01
+// `percent` is the round's work as a share of the search's. Its temperature falls from `warm` to
+// `cold`.
+table Round  | percent: Int | warm: F64 | cold: F64 {
+  more_jobs  | 15           | 0.2       | 0.01
+  less_spend | 17           | 0.1       | 0.005
 }
+
+// The share of those rounds that goes to rebuilds. The rest goes to single moves.
+const rebuild_percent = 40
+
+// The last round's work, as a share of the search's.
+const finish_percent = 5
 
 // A round adjusts its prices and its temperature once for this many of the search's tries.
 const tries_per_tick = 16
@@ -30,11 +41,13 @@ pub fn polish(records: Records, goal: Goal, start: Kit, tries: Count, work: Int)
   var best = start
   for round in Round.all {
     var walk = Walk(records, goal, best, ticks)
-    walk.run(round, ticks, work / 100 * round.percent)
+    walk.anneal(round, ticks, work / 100 * round.percent)
     best = walk.best
   }
 
-  best
+  var walk = Walk(records, goal, best, ticks)
+  while walk.work() < work / 100 * finish_percent { walk.rebuild(:better) }
+  walk.best
 }
 
 // A van that's changed at random, and the best kit within the limits that it has held.
@@ -67,22 +80,22 @@ fn Walk.new(records: Records, goal: Goal, start: Kit, ticks: Int) -> Walk {
 
 fn Walk.work(self) -> Int { @van.work + draw_work * @draws }
 
-fn Walk.run(edit self, round: Round, ticks: Int, work: Int) {
+fn Walk.anneal(edit self, round: Round, ticks: Int, work: Int) {
   var rebuild_work = 0
   for tick in 0..ticks {
     temperature = round.warm * (round.cold / round.warm).pow(F64(tick) / F64(ticks))
     while @work() < work / ticks * (tick + 1) {
       done = @work()
       least_gain = temperature * @rng.float().ln()
-      @draws += 1
-      if 100 * rebuild_work <= round.rebuild_percent * done {
-        @rebuild(least_gain)
+      if 100 * rebuild_work <= rebuild_percent * done {
+        @rebuild(:gains_over(least_gain))
         rebuild_work += @work() - done
       } else {
         @try_move(least_gain)
       }
     }
 
+    if round is :less_spend { @prices.aim_to_spend_under(@best_score.spent) }
     @prices.adjust(@van.score)
   }
 }
@@ -94,20 +107,29 @@ fn Walk.remember_if_best(edit self) {
   }
 }
 
-// Whether the changes since the van had this score are worth keeping.
-fn Walk.accepts(self, before: Score, least_gain: F64) -> Bool {
-  @goal.nearly_allows(@van.score) and @prices.gain(@van.score.since(before)) > least_gain
+// What changes have to do to be kept: gain this much at today's prices, or make the kit better.
+type Hurdle = gains_over(F64) | better
+
+// Whether the changes since the van had this score clear the hurdle.
+fn Walk.clears(self, hurdle: Hurdle, before: Score) -> Bool {
+  match hurdle {
+    :gains_over(least) =>
+      @goal.nearly_allows(@van.score) and @prices.gain(@van.score.since(before)) > least
+    :better => @goal.allows(@van.score) and is_better(@van.score, before)
+  }
 }
 
 fn Walk.try_move(edit self, least_gain: F64) {
+  @draws += 1
   move = @van.draw_move(@rng.below(@jobs), edit @rng) else return
   before = @van.score
   @van.make(move)
   @remember_if_best()
-  if @accepts(before, least_gain) { @van.keep() } else { @van.undo() }
+  if @clears(:gains_over(least_gain), before) { @van.keep() } else { @van.undo() }
 }
 
-fn Walk.rebuild(edit self, least_gain: F64) {
+fn Walk.rebuild(edit self, hurdle: Hurdle) {
+  @draws += 1
   part = @rng.choice(@needed_parts) else return
   if not @van.can_spare(part) { return }
 
@@ -116,13 +138,13 @@ fn Walk.rebuild(edit self, least_gain: F64) {
   cut = 1 + @rng.below(1 + @rng.below(spare))  // Small cuts are the likeliest.
   @van.add_units(part, -cut)
   @remember_if_best()
-  @refill(part, spare - cut)
-  if @accepts(before, least_gain) { @van.keep() } else { @van.undo() }
+  @refill(part, spare - cut, if hurdle is :better { hurdle } else { :gains_over(0.0) })
+  if @clears(hurdle, before) { @van.keep() } else { @van.undo() }
 }
 
-// Makes each drawn move that gains without taking the part above `most_spare`, until from 4 to 32
-// in a row don't.
-fn Walk.refill(edit self, part: Size, most_spare: Int) {
+// Makes each drawn move that clears the hurdle without taking the part above `most_spare`, until
+// from 4 to 32 in a row don't.
+fn Walk.refill(edit self, part: Size, most_spare: Int, hurdle: Hurdle) {
   patience = 4 << @rng.below(4)
   var failures = 0
   while failures < patience and @van.draw_rival(edit @rng) is some(job) {
@@ -133,7 +155,7 @@ fn Walk.refill(edit self, part: Size, most_spare: Int) {
     mark = @van.mark()
     @van.make(move)
     @remember_if_best()
-    if @van.spare_units(part) <= most_spare and @accepts(before, 0.0) {
+    if @van.spare_units(part) <= most_spare and @clears(hurdle, before) {
       failures = 0
     } else {
       @van.undo_to(mark)
