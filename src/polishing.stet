@@ -7,6 +7,9 @@
 // Value has next to no price while its limit is loose, so nothing leads the search to the cheapest
 // of the kits with the most jobs. A second round prices the spend as if its limit were just under
 // the best kit's. A last one makes any rebuild that's better, by however little.
+//
+// Few moves stand a chance this late, so each one's last effect is remembered, and most that would
+// fail are skipped without a replay.
 import random
 import ./judging { Goal, Prices, is_better }
 import ./kits { Kit }
@@ -20,8 +23,10 @@ table Round  | percent: Int | warm: F64 | cold: F64 {
   less_spend | 17           | 0.1       | 0.005
 }
 
-// The share of those rounds that goes to rebuilds. The rest goes to single moves.
+// The shares of those rounds that go to rebuilds, and to single moves that are made whatever they
+// did last time, which may be out of date. The rest goes to the single moves that look promising.
 const rebuild_percent = 40
+const recheck_percent = 10
 
 // The last round's work, as a share of the search's.
 const finish_percent = 5
@@ -50,6 +55,9 @@ pub fn polish(records: Records, goal: Goal, start: Kit, tries: Count, work: Int)
   walk.best
 }
 
+// What a move did when it was last made, with this many units at stake.
+type Memory { units: i128, change: Score }
+
 // A van that's changed at random, and the best kit within the limits that it has held.
 type Walk {
   goal: Goal,
@@ -60,6 +68,7 @@ type Walk {
   rng: random.Rng,
   best: Kit,
   best_score: Score,
+  memories: List<Memory?>,  // One for adding each job's bundle, and then for removing each part's.
   draws: Int = 0,
 }
 
@@ -74,6 +83,7 @@ fn Walk.new(records: Records, goal: Goal, start: Kit, ticks: Int) -> Walk {
     rng: random.new(1),
     best: van.kit(),
     best_score: van.score,
+    memories: List.filled(jobs + start.size, none),
     van,
   }
 }
@@ -81,7 +91,7 @@ fn Walk.new(records: Records, goal: Goal, start: Kit, ticks: Int) -> Walk {
 fn Walk.work(self) -> Int { @van.work + draw_work * @draws }
 
 fn Walk.anneal(edit self, round: Round, ticks: Int, work: Int) {
-  var rebuild_work = 0
+  var rebuild_work = 0, recheck_work = 0
   for tick in 0..ticks {
     temperature = round.warm * (round.cold / round.warm).pow(F64(tick) / F64(ticks))
     while @work() < work / ticks * (tick + 1) {
@@ -90,8 +100,11 @@ fn Walk.anneal(edit self, round: Round, ticks: Int, work: Int) {
       if 100 * rebuild_work <= rebuild_percent * done {
         @rebuild(:gains_over(least_gain))
         rebuild_work += @work() - done
+      } else if 100 * recheck_work < recheck_percent * done {
+        @try_move(least_gain, may_skip: false)
+        recheck_work += @work() - done
       } else {
-        @try_move(least_gain)
+        @try_move(least_gain, may_skip: true)
       }
     }
 
@@ -100,7 +113,7 @@ fn Walk.anneal(edit self, round: Round, ticks: Int, work: Int) {
   }
 }
 
-fn Walk.remember_if_best(edit self) {
+fn Walk.save_if_best(edit self) {
   if is_better(@van.score, @best_score) and @goal.allows(@van.score) {
     @best = @van.kit()
     @best_score = @van.score
@@ -119,12 +132,23 @@ fn Walk.clears(self, hurdle: Hurdle, before: Score) -> Bool {
   }
 }
 
-fn Walk.try_move(edit self, least_gain: F64) {
+fn Walk.try_move(edit self, least_gain: F64, may_skip: Bool) {
   @draws += 1
   move = @van.draw_move(@rng.below(@jobs), edit @rng) else return
+  at = match move {
+    :add_bundle(job) => job
+    :remove_bundle(part) => @jobs + part
+  }
+
+  units = @van.units_at_stake(move)
+  if may_skip and @memories[at] is some(memory) and memory.units == units {
+    if memory.change == Score {} or @prices.gain(memory.change) <= least_gain { return }
+  }
+
   before = @van.score
   @van.make(move)
-  @remember_if_best()
+  @memories[at] = Memory { units, change: @van.score.since(before) }
+  @save_if_best()
   if @clears(:gains_over(least_gain), before) { @van.keep() } else { @van.undo() }
 }
 
@@ -137,7 +161,7 @@ fn Walk.rebuild(edit self, hurdle: Hurdle) {
   spare = @van.spare_units(part)
   cut = 1 + @rng.below(1 + @rng.below(spare))  // Small cuts are the likeliest.
   @van.add_units(part, -cut)
-  @remember_if_best()
+  @save_if_best()
   @refill(part, spare - cut, if hurdle is :better { hurdle } else { :gains_over(0.0) })
   if @clears(hurdle, before) { @van.keep() } else { @van.undo() }
 }
@@ -154,7 +178,7 @@ fn Walk.refill(edit self, part: Size, most_spare: Int, hurdle: Hurdle) {
     before = @van.score
     mark = @van.mark()
     @van.make(move)
-    @remember_if_best()
+    @save_if_best()
     if @van.spare_units(part) <= most_spare and @clears(hurdle, before) {
       failures = 0
     } else {

@@ -178,6 +178,17 @@ pub fn Van.draw_move(self, job: Size, edit rng: random.Rng) -> Move? {
   if @can_spare(need.part) { :remove_bundle(need.part) } else { none }
 }
 
+// How many units the move would add, or how many there are to remove from. While this stays the
+// same, the move's effect usually does too.
+pub fn Van.units_at_stake(self, move: Move) -> i128 {
+  match move {
+    :add_bundle(job) => @visits[job].needs.sum(need => {
+      i128(max(@uses[need.use].used + need.quantity - @stock[need.part].count, 0))
+    })
+    :remove_bundle(part) => @spare_units(part)
+  }
+}
+
 pub fn Van.make(edit self, move: Move) {
   match move {
     :add_bundle(job) => @add_bundle(job)
