@@ -57,6 +57,14 @@ fn Price.adjust(edit self, load: Int) {
   @per_unit = changed.clamp(@lowest, @highest)
 }
 
+// What it costs to add to a load, if the price holds at the limit and the whole load's cost grows
+// as this power of it.
+fn Price.curved_cost(self, load: Int, added: Int, power: i32) -> F64 {
+  vanload = max(F64(@limit), 1.0)
+  (before, after) = (F64(load) / vanload, (F64(load) + F64(added)) / vanload)
+  @per_unit * vanload * (after.powi(power) - before.powi(power)) / F64(power)
+}
+
 pub type Prices { weight: Price, value: Price, spend: Price?, jobs: Int, tries: Int }
 
 // They're to be adjusted once for each of the tries.
@@ -82,6 +90,15 @@ pub fn Prices.gain(self, change: Score) -> F64 {
     - @weight.per_unit * F64(change.grams)
     - @value.per_unit * F64(change.cents)
     - (@spend?.per_unit else 0.0) * F64(change.spent)
+}
+
+// The same, but room is cheaper under a limit and dearer over it, which draws the van to its
+// limits. A higher power draws it harder.
+pub fn Prices.curved_gain(self, before: Score, change: Score, power: i32) -> F64 {
+  F64(change.completed)
+    - @weight.curved_cost(before.grams, change.grams, power)
+    - @value.curved_cost(before.cents, change.cents, power)
+    - (@spend?.curved_cost(before.spent, change.spent, power) else 0.0)
 }
 
 pub fn Prices.adjust(edit self, score: Score) {

@@ -19,8 +19,8 @@ import ./van { Move, Score, Van }
 // `percent` is the round's work as a share of the search's. Its temperature falls from `warm` to
 // `cold`.
 table Round  | percent: Int | warm: F64 | cold: F64 {
-  more_jobs  | 15           | 0.2       | 0.01
-  less_spend | 17           | 0.1       | 0.005
+  more_jobs  | 11           | 0.2       | 0.01
+  less_spend | 14           | 0.1       | 0.005
 }
 
 // The shares of those rounds that go to rebuilds, and to single moves that are made whatever they
@@ -29,10 +29,16 @@ const rebuild_percent = 40
 const recheck_percent = 10
 
 // The last round's work, as a share of the search's.
-const finish_percent = 5
+const finish_percent = 4
 
 // A round adjusts its prices and its temperature once for this many of the search's tries.
 const tries_per_tick = 16
+
+// The prices curve gently and steeply by turns. A gentle curve lets big bundles in and out, and a
+// steep one fills the van to its limits, where the best kits are.
+const ticks_per_phase = 64
+const gentle_power = 2
+const steep_power = 16
 
 // The work of drawing a move, whether or not it's then made.
 const draw_work = 15
@@ -69,6 +75,7 @@ type Walk {
   best: Kit,
   best_score: Score,
   memories: List<Memory?>,  // One for adding each job's bundle, and then for removing each part's.
+  power: i32 = gentle_power,
   draws: Int = 0,
 }
 
@@ -93,6 +100,7 @@ fn Walk.work(self) -> Int { @van.work + draw_work * @draws }
 fn Walk.anneal(edit self, round: Round, ticks: Int, work: Int) {
   var rebuild_work = 0, recheck_work = 0
   for tick in 0..ticks {
+    @power = if tick / ticks_per_phase % 2 == 0 { gentle_power } else { steep_power }
     temperature = round.warm * (round.cold / round.warm).pow(F64(tick) / F64(ticks))
     while @work() < work / ticks * (tick + 1) {
       done = @work()
@@ -120,6 +128,10 @@ fn Walk.save_if_best(edit self) {
   }
 }
 
+fn Walk.gain(self, before: Score, change: Score) -> F64 {
+  @prices.curved_gain(before, change, @power)
+}
+
 // What changes have to do to be kept: gain this much at today's prices, or make the kit better.
 type Hurdle = gains_over(F64) | better
 
@@ -127,7 +139,7 @@ type Hurdle = gains_over(F64) | better
 fn Walk.clears(self, hurdle: Hurdle, before: Score) -> Bool {
   match hurdle {
     :gains_over(least) =>
-      @goal.nearly_allows(@van.score) and @prices.gain(@van.score.since(before)) > least
+      @goal.nearly_allows(@van.score) and @gain(before, @van.score.since(before)) > least
     :better => @goal.allows(@van.score) and is_better(@van.score, before)
   }
 }
@@ -142,7 +154,7 @@ fn Walk.try_move(edit self, least_gain: F64, may_skip: Bool) {
 
   units = @van.units_at_stake(move)
   if may_skip and @memories[at] is some(memory) and memory.units == units {
-    if memory.change == Score {} or @prices.gain(memory.change) <= least_gain { return }
+    if memory.change == Score {} or @gain(@van.score, memory.change) <= least_gain { return }
   }
 
   before = @van.score
