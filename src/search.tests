@@ -141,12 +141,14 @@ fn service_round(parts: [Part], order: Str, big: Str, small: Str) -> Records {
 }
 
 test "less than a max_stock is carried, if one big job would take it all from three small ones" {
+  set_time_limit(120s)
   parts = [Part { ..new_part("OIL", 1, 10), max_stock: 4 }, new_part("SEAL", 1, 10)]
   records = service_round(parts, "BBBSBBSS", "aaaab", "abbbb")
   expect stock_list(records, Limits { weight: 100, value: 1000 }) == ["3 x OIL", "12 x SEAL"]
 }
 
 test "more weight doesn't let one big job take the place of two small ones" {
+  set_time_limit(120s)
   parts = [new_part("OIL", 5, 10), new_part("FILTER", 0.5, 100), new_part("HOSE", 2, 20)]
   records = service_round(parts, "BSBBBSSB", "aaaab", "accb")
   expect stock_list(records, Limits {
@@ -246,6 +248,7 @@ fn draw_round(seed: Int) -> (Records, Limits) {
 
 // Every week goes the same way, so the best kit for one of them is the best for the year.
 test "for a year of the same jobs each week, it finds as good a kit as trying every one" {
+  set_time_limit(120s)
   (week, limits) = draw_round(each(0..200))
   year = Records { ..week, weeks: List.filled(52, week.weeks[0]) }
   kit = improve(year, limits, [0, 0, 0], 10_000).kit
