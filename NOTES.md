@@ -27,12 +27,14 @@ None.
 - Part codes and job ids are matched exactly, apart from spaces of any kind around them, such as a no-break space. A part that's listed twice, or that a job needs and the parts file lacks, is refused.
 - In the parts file and the van file, a line break is an LF or a CR. Other separators, such as U+2028, don't end a row, so a cell may have them.
 - The parts file has to have the column `required`, even if it's all blank, so that a misspelled header can't drop the safety items.
+- In a heading that may be a misspelled `max_stock`, a letter is one of any alphabet. So `max_stock2` is refused, and `max stock (kg)` is ignored. If there are several, the first is named.
 - `max_stock` is read as `required` is, so a second column of that name is refused, and so is a number above 2^63 - 1.
 - A kit may be exactly at a limit. Safety items count toward both limits.
 - Without `--van`, the old kit has the safety items, then each part for an average week, and then each for its busiest week, as far as they fit. Parts go in order of total units used, with ties in the order of the parts file, and one that doesn't fit is passed over. The average is rounded up, and weeks with no jobs don't count toward it. Any units over a `max_stock` are then crossed off, and the report is about what's left.
 - Without `--van`, of the kits that the search finds with the most completed jobs, it takes the one of least value, and then the lightest. So it may trade jobs one for one to save money.
 - With `--van`, it takes the most jobs, then the least spend, then the fewest units loaded and unloaded, then the least value, and then the lightest.
 - A kit that's built around a big repair replaces the first search's kit only if it's strictly better, by the rule above. A repair is tried in that way if it takes a quarter or more of the room that the safety items leave, is among the four commonest that do, and comes up in at least two weeks, and in over a third as many as the commonest. With fewer than 100 tries, none is. With `--max-spend`, what the safety items leave of the budget is room too.
+- Polishing replaces the search's kit only if it finds a strictly better one. Its work is a fixed share of the search's, so `--tries` sets both, and with fewer than 16 tries there's none.
 - Beyond the safety items and what the van already holds, the new kit has no unit that the completed jobs don't use, even if there's room. A unit that's aboard stays, unless keeping it would break a limit or complete fewer jobs.
 - A blank quantity in the van file is refused, and so is a part that's unknown or listed twice, even with a quantity of 0.
 - If the safety items break several limits, the message is about the weight or value, or else the first part that's over its `max_stock`, or else the spend.

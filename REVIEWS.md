@@ -1,5 +1,7 @@
 # Reviews
 
+Since these were written, bugs 1 to 4 have been fixed, and bug 5 is still open. Of the questions for the owner, the first is answered by refusing such a heading, and the rest stay as they are.
+
 ## 2027-01-09, after `max_stock` was added
 Two bugs, both in the kit that's chosen when a `max_stock` is what runs out and the other limits are loose. README.md allows that the search may miss the best kit, but the misses that it reports with the column are 2 jobs or 1.1% of value. No run broke a limit, panicked or damaged an input file.
 
