@@ -574,10 +574,10 @@ test "with nothing to spend, a part is unloaded if that completes more jobs" wit
   })
 }
 
-// The example's parts file, with these cells in a column max_stock, and the rest blank.
-fn write_max_stock(cells: [(Str, Str)]) {
+// Writes the parts file with these cells in a column max_stock, and the rest blank.
+fn write_max_stock(cells: [(Str, Str)], parts: [u8] = example_parts) {
   var text = ""
-  for line in example_parts.utf8_lossy().lines() {
+  for line in parts.utf8_lossy().lines() {
     code = line.cut(',').0
     cell = if code == "part" {
       "max_stock"
@@ -907,5 +907,195 @@ test "the money that a max_stock frees goes to another repair, and that kit is s
 
         """,
     }
+  })
+}
+
+const four_parts = """
+  part,name,weight_kg,value,required
+  AID,Part AID,0.8,25,1
+  GAS,Part GAS,2,15,
+  BELT,Part BELT,1,28,
+  FUSE,Part FUSE,0.02,2.5,2
+
+  """
+
+const four_jobs = """
+  job,date,part,quantity
+  1,2026-11-02,GAS,1
+  2,2026-11-03,GAS,1
+  3,2026-11-04,GAS,1
+  4,2026-11-05,BELT,2
+
+  """
+
+fn with_four_parts(scene: fn()) {
+  with_example(() => {
+    write_file("parts", four_parts)
+    write_file("jobs", four_jobs)
+    scene()
+  })
+}
+
+test "nothing takes the place of the units that are crossed off the old kit" with scenarios {
+  with_four_parts(() => {
+    write_max_stock([("GAS", "1")], four_parts)
+    expect spares("--max-weight 7 --max-value 200") == CommandResult {
+      stdout: """
+        Parts to stock: 4
+        Part  Stock  Was  Required  Name
+        AID       1    1         1  Part AID
+        GAS       1    1            Part GAS
+        BELT      2    0            Part BELT
+        FUSE      2    2         2  Part FUSE
+
+        Parts no longer stocked: none
+
+                 Completed on first visit  Weight (kg)   Value
+        Old kit                    1 of 4        2.840   45.00
+        New kit                    2 of 4        4.840  101.00
+        Limit                                    7.000  200.00
+
+        Jobs won: 1
+        Job  Date        Needs
+        4    2026-11-05  2 x BELT
+
+        Jobs lost: none
+
+        """,
+    }
+  })
+}
+
+test "a safety item's max_stock is blamed though the other limits leave room" with scenarios {
+  with_four_parts(() => {
+    write_max_stock([("FUSE", "1")], four_parts)
+    expect spares("--max-weight 7 --max-value 200")
+      == refused(1, "a kit of just the safety items is over the max_stock of FUSE")
+  })
+}
+
+test "every unit of a safety item counts toward the weight, to the gram" with scenarios {
+  with_four_parts(() => {
+    expect spares("--max-weight 0.839 --max-value 200")
+      == refused(1, "a kit of just the safety items is over the weight limit")
+  })
+}
+
+test "the van is restocked on Mondays, and not at New Year" with scenarios {
+  with_four_parts(() => {
+    write_file(
+      "jobs",
+      """
+        job,date,part,quantity
+        MON2,2027-01-04,FUSE,2
+        SUN1,2027-01-03,FUSE,1
+        MON1,2026-12-28,FUSE,2
+        SUN0,2026-12-27,FUSE,2
+        THU,2026-12-31,BELT,1
+
+        """,
+    )
+    expect spares("--max-weight 1.84 --max-value 200") == CommandResult {
+      stdout: """
+        Parts to stock: 2
+        Part  Stock  Was  Required  Name
+        AID       1    1         1  Part AID
+        FUSE      3    3         2  Part FUSE
+
+        Parts no longer stocked: none
+
+                 Completed on first visit  Weight (kg)   Value
+        Old kit                    4 of 5        0.860   32.50
+        New kit                    4 of 5        0.860   32.50
+        Limit                                    1.840  200.00
+
+        Jobs won: none
+
+        Jobs lost: none
+
+        """,
+    }
+  })
+}
+
+test "a van that's over the value limit is put right, though that loses a job" with scenarios {
+  with_four_parts(() => {
+    write_file("van", "part,quantity\nAID,1\nFUSE,2\nGAS,3\nBELT,2\n")
+    expect spares("--max-weight 20 --max-value 90 --van van --max-spend 0") == CommandResult {
+      stdout: """
+        Parts to stock: 3
+        Part  Stock  Was  Required  Name
+        AID       1    1         1  Part AID
+        GAS       3    3            Part GAS
+        FUSE      2    2         2  Part FUSE
+
+        Parts to load: none
+
+        Parts to unload: 1
+        Part  Units  Value  Name
+        BELT      2  56.00  Part BELT
+
+        Spend: 0.00 of 0.00
+
+                 Completed on first visit  Weight (kg)   Value
+        Old kit                    4 of 4        8.840  131.00
+        New kit                    3 of 4        6.840   75.00
+        Limit                                   20.000   90.00
+
+        Jobs won: none
+
+        Jobs lost: 1
+        Job  Date        Needs
+        4    2026-11-05  2 x BELT
+
+        """,
+      stderr: "spares: van: the van is over the value limit\n",
+    }
+  })
+}
+
+test "the jobs file is left as it was if --save spells its name another way" with scenarios {
+  with_four_parts(() => {
+    expect spares("--max-weight 7 --max-value 200 --save ./jobs")
+      == refused(2, "./jobs: --save can't replace the parts file or the jobs file")
+    expect read_file("jobs") == four_jobs
+  })
+}
+
+test "no file is written if the folder to save in is missing" with scenarios {
+  with_four_parts(() => {
+    expect spares("--max-weight 7 --max-value 200 --save nowhere/next") == CommandResult {
+      exit_code: 3,
+      stdout: """
+        Parts to stock: 3
+        Part  Stock  Was  Required  Name
+        AID       1    1         1  Part AID
+        GAS       3    3            Part GAS
+        FUSE      2    2         2  Part FUSE
+
+        Parts no longer stocked: none
+
+                 Completed on first visit  Weight (kg)   Value
+        Old kit                    3 of 4        6.840   75.00
+        New kit                    3 of 4        6.840   75.00
+        Limit                                    7.000  200.00
+
+        Jobs won: none
+
+        Jobs lost: none
+
+        """,
+      stderr: "spares: the kit couldn't be saved: nowhere/next: no such file or folder\n",
+    }
+
+    expect read_file("nowhere/next") is none and read_file("next") is none
+  })
+}
+
+test "a job with two dates is refused" with scenarios {
+  with_four_parts(() => {
+    write_file("jobs", "{four_jobs}2,2026-11-10,BELT,1\n")
+    expect spares("--max-weight 7 --max-value 200")
+      == refused(2, "jobs: job 2 is dated both 2026-11-03 and 2026-11-10, on line 6")
   })
 }
