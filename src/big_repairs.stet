@@ -1,6 +1,7 @@
 // Finds the common repairs that take up so much of the van that the search has to be told to carry
 // them.
-import ./kits { Kit, Limits, Refit }
+import ./judging { Goal }
+import ./kits { Kit, Refit }
 import ./records { Job, Part, Records, Week }
 
 // A job is big if it takes this share of the room that the safety items leave under any limit.
@@ -18,11 +19,11 @@ data Room { grams: Int, cents: Int, budget: Budget? }
 // What they leave to spend, and the units beyond them that the van already holds.
 data Budget { cents: Int, free: Kit }
 
-fn Room.new(parts: [Part], limits: Limits, refit: Refit?) -> Room {
+fn Room.new(parts: [Part], goal: Goal) -> Room {
   Room {
-    grams: limits.weight.units - parts.sum(part => part.required * part.weight.units),
-    cents: limits.value.units - parts.sum(part => part.required * part.value.units),
-    budget: budget_left(parts, refit),
+    grams: goal.limits.weight.units - parts.sum(part => part.required * part.weight.units),
+    cents: goal.limits.value.units - parts.sum(part => part.required * part.value.units),
+    budget: budget_left(parts, goal.refit),
   }
 }
 
@@ -100,18 +101,18 @@ fn find_repairs(records: Records, room: Room) -> List<Repair> {
 
 // Marks the repair's usual parts as required, and leaves out the jobs that can't fit beside them.
 // It's none if no job can.
-fn with_required(repair: Repair, records: Records, limits: Limits, refit: Refit?) -> Records? {
+fn with_required(repair: Repair, records: Records, goal: Goal) -> Records? {
   var parts = copy records.parts
   for extra in repair.usual_extras() { parts[extra.part].required += extra.units }
-  fitting = jobs_that_fit(Records { parts, weeks: records.weeks }, limits, refit)
+  fitting = jobs_that_fit(Records { parts, weeks: records.weeks }, goal)
   if fitting.weeks.all(week => week.jobs.is_empty()) { return none }
   fitting
 }
 
 // Leaves out the jobs that no kit within the limits could complete.
-pub fn jobs_that_fit(records: Records, limits: Limits, refit: Refit?) -> Records {
+pub fn jobs_that_fit(records: Records, goal: Goal) -> Records {
   parts = records.parts
-  room = Room(parts, limits, refit)
+  room = Room(parts, goal)
   weeks = records.weeks.map(week => Week {
     jobs: week.jobs.filter(job => room.share(parts, lacking(job, parts, Map())) is not none),
   })
@@ -123,17 +124,17 @@ pub fn jobs_that_fit(records: Records, limits: Limits, refit: Refit?) -> Records
 // another fits beside the commonest, and that may be the same repair twice a week. The van may
 // carry each one's required parts, and a kit that has those completes as many jobs there as in
 // `records`.
-pub fn options(records: Records, limits: Limits, refit: Refit? = none) -> List<Records> {
-  room = Room(records.parts, limits, refit)
+pub fn options(records: Records, goal: Goal) -> List<Records> {
+  room = Room(records.parts, goal)
   repairs = find_repairs(records, room)
   commonest = repairs.first() else return []
 
   // A repair that's far rarer than that is left out, since it could win a trial by luck.
   rare = max(commonest.weeks.size / 3, 1)
   common = repairs.first_items(most_repairs).filter(repair => repair.weeks.size > rare)
-  singles = common.filter_map(repair => with_required(repair, records, limits, refit))
+  singles = common.filter_map(repair => with_required(repair, records, goal))
   first = singles.first() else return []
   second =
     find_repairs(first, room).first_where(repair => repair.weeks.size > rare) else return singles
-  singles + [with_required(second, first, limits, refit) else return singles]
+  singles + [with_required(second, first, goal) else return singles]
 }

@@ -1,10 +1,10 @@
 import ./records { Money }
 import ./replay { replay }
-import ./samples { SmallDepot, depot, room_for }
+import ./samples { SmallDepot, depot, goal_for }
 
 // For each option, a letter for each unit that's required.
 fn required_in(jobs: Str, room: u8) -> List<Text> {
-  options(depot(jobs), room_for(room))
+  options(depot(jobs), goal_for(room))
     .map(option => option.parts.map(part => part.code.repeat(part.required)).join(""))
 }
 
@@ -38,13 +38,13 @@ test "a repair is only required as often as a max_stock allows" {
   (most, expected) = each((1, 0), (2, 2), (3, 2), (4, 4))
   var records = depot("aa aa|aa aa")
   records.parts[0].max_stock = most
-  expect (options(records, room_for(4)).last()?.parts.first()?.required else 0) == expected
+  expect (options(records, goal_for(4)).last()?.parts.first()?.required else 0) == expected
 }
 
 test "a repair is also big if what the van lacks of it takes a quarter of the budget" {
   (most, held, expected) = each((9, 1, 0), (8, 1, 3), (2, 1, 3), (1, 1, 0), (8, 2, 0))
   refit = Refit { stock: [held, 0, 0, 0, 0, 0], max_spend: Money.units(100 * most) }
-  found = options(depot("aaa|aaa"), room_for(99), refit)
+  found = options(depot("aaa|aaa"), goal_for(99, refit))
   expect (found.first()?.parts.first()?.required else 0) == expected
 }
 
@@ -53,7 +53,7 @@ test "each option keeps the safety items, fits the van, and loses no job that co
   units: [u8; 4],
 ) {
   records = small.records()
-  for option in options(records, small.limits()) {
+  for option in options(records, small.goal()) {
     required = kits.safety_kit(option.parts)
     expect kits.inspect(records.parts, required, small.limits()) succeeds
 

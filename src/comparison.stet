@@ -2,6 +2,7 @@
 // they return is checked here.
 import glue
 import tasks
+import ./judging { Goal }
 import ./kits {
   Kit, Limits, Load, Refit, Refusal, cents, cents_spent, grams, is_affordable, is_allowed,
 }
@@ -112,7 +113,7 @@ pub fn compare(records: Records, limits: Limits, tries: Count) -> Comparison {
   // any that the van may carry.
   baseline = outcome_of(records, kits.cut_to_max_stock(records.parts, popular))
   proof kits.cut_is_allowed(baseline.kit, records.parts, popular, limits)
-  found = search.improve(records, limits, baseline.kit, tries)
+  found = search.improve(records, Goal { limits }, baseline.kit, tries)
   Comparison { baseline, chosen: choose(records, limits, baseline, found.kit), work: found.work }
 }
 
@@ -195,7 +196,7 @@ pub fn compare_with_van(
   plain = compare(records, limits, tries)
   proof kits.keeping_costs_nothing(records.parts, refit.stock, records.parts.size)
   fresh = search.Found { kit: plain.chosen.kit, work: plain.work }
-  proposal = refitting.improve(records, limits, refit, fresh, tries)
+  proposal = refitting.improve(records, Goal { limits, refit }, fresh, tries)
   kit = choose_refit(records, limits, refit, fresh.kit, proposal)
   Comparison {
     ..plain,

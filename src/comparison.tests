@@ -17,7 +17,7 @@ test "a safety item keeps its place, though a job could use the room" {
 test "the search's kit is never turned down" (small: SmallDepot, tries: u8) {
   both = compare(small.records(), small.limits(), tries)
   expect both.chosen.kit
-    == search.improve(small.records(), small.limits(), both.baseline.kit, tries).kit
+    == search.improve(small.records(), small.goal(), both.baseline.kit, tries).kit
 }
 
 test "a proposal that's worse or too heavy leaves the old kit in place" {
@@ -111,5 +111,5 @@ test "the search's kit for a real van is never turned down" (
   plain = compare(records, small.limits(), tries)
   fresh = search.Found { kit: plain.chosen.kit, work: plain.work }
   expect compare_with_van(records, small.limits(), refit, tries).chosen.kit
-    == refitting.improve(records, small.limits(), refit, fresh, tries)
+    == refitting.improve(records, small.goal(refit), fresh, tries)
 }

@@ -1,7 +1,7 @@
 // How a search judges a kit: by the limits and the order of preference, or by prices that let it
 // trade jobs against the room that they take.
 import ./kits { Kit, Limits, Refit }
-import ./records { Records }
+import ./records { Part, Records }
 import ./van { Score, Van }
 
 // How far past a limit a search may go. Without this, a common repair that can't fit would drive
@@ -12,9 +12,16 @@ const overload_percent = 10
 const price_travel = 100.0
 
 // `refit` is the real van that the kit is for, if there is one.
-pub data Goal { limits: Limits, refit: Refit? }
+pub data Goal { limits: Limits, refit: Refit? = none }
+
+// What's aboard before any change, which is nothing if there's no real van.
+pub fn Goal.held(self, parts: [Part]) -> Kit { @refit?.stock else List.filled(parts.size, 0) }
 
 pub fn Goal.van(self, records: Records, kit: Kit) -> Van { Van(records, kit, @refit?.stock) }
+
+pub fn Goal.keeping_van(self, records: Records, kit: Kit) -> Van {
+  Van.keeping(records, kit, @held(records.parts))
+}
 
 fn Goal.max_spend(self) -> Int? { @refit?.max_spend?.units }
 
@@ -26,14 +33,29 @@ pub fn Goal.allows(self, score: Score, extra_percent: Int = 0) -> Bool {
 
 pub fn Goal.nearly_allows(self, score: Score) -> Bool { @allows(score, overload_percent) }
 
+// Judges every unit of the kit, where a score leaves out those that no job uses.
+pub fn Goal.allows_kit(self, parts: [Part], kit: Kit) -> Bool {
+  load = kits.weigh(parts, kit)
+  spend = kits.spend(parts, @held(parts), kit)
+  @allows(Score { grams: load.weight.units, cents: load.value.units, spent: spend.units })
+}
+
 fn is_within(amount: Int, limit: Int, extra_percent: Int) -> Bool {
   i128(amount) * 100 <= i128(limit) * (100 + extra_percent)
 }
 
-// More jobs come first, then less spend, less value and less weight. With no real van, the spend is
-// just the value.
+// The order of preference, in which a better kit ranks lower. More jobs come first, then less
+// spend, fewer units loaded and unloaded, less value and less weight.
+pub fn rank(score: Score) -> (Int, Int, i128, Int, Int) {
+  (-score.completed, score.spent, score.moved, score.cents, score.grams)
+}
+
+// The same order without the units moved, for choosing the parts that the jobs will use. Those kits
+// leave out the rest of a real van's stock until keeping.stet puts it back, so their count of units
+// moved isn't the final one. With no real van, that count plays no part, and the spend is the
+// value.
 pub fn is_better(a: Score, b: Score) -> Bool {
-  (-a.completed, a.spent, a.cents, a.grams) < (-b.completed, b.spent, b.cents, b.grams)
+  rank(Score { ..a, moved: 0 }) < rank(Score { ..b, moved: 0 })
 }
 
 // What one gram or one cent costs, in jobs.

@@ -3,9 +3,10 @@
 // It puts the smallest units back first, and then tries a few random changes at a time, judging
 // each kit by the whole order of preference.
 import random
-import ./kits { Kit, Limits, Refit }
+import ./judging { Goal, rank }
+import ./kits { Kit, Limits }
 import ./records { Records }
-import ./van { Score, Van }
+import ./van { Van }
 
 // How many blends of weight and value are tried as a unit's size, besides weight alone.
 const blends = 16
@@ -13,37 +14,24 @@ const blends = 16
 // The most changes that one try begins with, and the most parts that it then unloads to make room.
 const most_changes = 4
 
-// More jobs come first, then less spend, fewer units loaded and unloaded, less value and less
-// weight.
-pub fn rank(score: Score) -> (Int, Int, i128, Int, Int) {
-  (-score.completed, score.spent, score.moved, score.cents, score.grams)
-}
-
 // `start` has to be within all three limits. The result ranks no worse, and one more unit of the
 // van's stock would break a limit or lose jobs.
-pub fn keep_most(
-  records: Records,
-  limits: Limits,
-  refit: Refit,
-  start: Kit,
-  tries: Int,
-  pace: Int,
-) -> Kit {
-  packed = pack(records, limits, refit, start)
-  pack(records, limits, refit, rearrange(records, limits, refit, packed, tries, pace))
+pub fn keep_most(records: Records, goal: Goal, start: Kit, tries: Int, pace: Int) -> Kit {
+  packed = pack(records, goal, start)
+  pack(records, goal, rearrange(records, goal, packed, tries, pace))
 }
 
 // Fills the room that `kit` leaves, or all that its jobs leave, whichever turns out better.
-fn pack(records: Records, limits: Limits, refit: Refit, kit: Kit) -> Kit {
-  in_use = Van.keeping(records, Van(records, kit).kit(), refit.stock)
+fn pack(records: Records, goal: Goal, kit: Kit) -> Kit {
+  in_use = goal.keeping_van(records, Van(records, kit).kit())
   unloaded = in_use.unloaded_parts()
-  var best = Van.keeping(records, kit, refit.stock)
-  put_back(edit best, records, limits, List.filled_by(kit.size, part => Size(part)))
+  var best = goal.keeping_van(records, kit)
+  put_back(edit best, records, goal.limits, List.filled_by(kit.size, part => Size(part)))
 
   // A size is a share of the room. Under a loose limit, that's all that the stock could take up.
-  load = kits.weigh(records.parts, refit.stock)
-  room_grams = min(limits.weight.units - in_use.score.grams, load.weight.units)
-  room_cents = min(limits.value.units - in_use.score.cents, load.value.units)
+  load = kits.weigh(records.parts, goal.held(records.parts))
+  room_grams = min(goal.limits.weight.units - in_use.score.grams, load.weight.units)
+  room_cents = min(goal.limits.value.units - in_use.score.cents, load.value.units)
   for blend in 0..=blends {
     per_gram = F64(blends - blend) / (F64(room_grams) + 1.0)
     per_cent = F64(blend) / (F64(room_cents) + 1.0)
@@ -53,7 +41,7 @@ fn pack(records: Records, limits: Limits, refit: Refit, kit: Kit) -> Kit {
     })
 
     var van = copy in_use
-    put_back(edit van, records, limits, smallest_first)
+    put_back(edit van, records, goal.limits, smallest_first)
     if rank(van.score) < rank(best.score) { best = van }
   }
 
@@ -118,15 +106,8 @@ fn Choices.trades(self) -> Int {
 
 // Keeps each try that makes the kit better. Once every trade has had a few chances, which only
 // happens in a small depot, it keeps a worse one and goes on from there.
-fn rearrange(
-  records: Records,
-  limits: Limits,
-  refit: Refit,
-  start: Kit,
-  tries: Int,
-  pace: Int,
-) -> Kit {
-  var van = Van.keeping(records, start, refit.stock), rng = random.new(1)
+fn rearrange(records: Records, goal: Goal, start: Kit, tries: Int, pace: Int) -> Kit {
+  var van = goal.keeping_van(records, start), rng = random.new(1)
   var best = van.kit(), best_score = van.score
   var choices = Choices(van), failures = 0
   for done in 0..tries {
@@ -135,8 +116,8 @@ fn rearrange(
     before = van.score
     is_stuck = failures > 4 * choices.trades()
     change_a_few(edit van, choices, edit rng, is_stuck)
-    make_room(edit van, records, limits, refit, choices, edit rng)
-    if not fits(van.score, limits, refit) or not (is_stuck or rank(van.score) < rank(before)) {
+    make_room(edit van, records, goal, choices, edit rng)
+    if not goal.allows(van.score) or not (is_stuck or rank(van.score) < rank(before)) {
       van.undo()
       failures += 1
       continue
@@ -152,12 +133,6 @@ fn rearrange(
   }
 
   best
-}
-
-fn fits(score: Score, limits: Limits, refit: Refit) -> Bool {
-  score.grams <= limits.weight.units
-    and score.cents <= limits.value.units
-    and (refit.max_spend is not some(most) or score.spent <= most.units)
 }
 
 fn change_a_few(edit van: Van, choices: Choices, edit rng: random.Rng, is_stuck: Bool) {
@@ -188,23 +163,16 @@ fn some_of(most: Int, edit rng: random.Rng) -> Int {
 }
 
 // Unloads from a few parts at random, until the van is within its limits.
-fn make_room(
-  edit van: Van,
-  records: Records,
-  limits: Limits,
-  refit: Refit,
-  choices: Choices,
-  edit rng: random.Rng,
-) {
+fn make_room(edit van: Van, records: Records, goal: Goal, choices: Choices, edit rng: random.Rng) {
   for _ in 0..most_changes {
-    if fits(van.score, limits, refit) { return }
+    if goal.allows(van.score) { return }
 
     part = rng.choice(choices.spare_parts) else return
     if not van.can_spare(part) { continue }
 
     enough = max(
-      units_to_shed(van.score.grams - limits.weight.units, records.parts[part].weight.units),
-      units_to_shed(van.score.cents - limits.value.units, records.parts[part].value.units),
+      units_to_shed(van.score.grams - goal.limits.weight.units, records.parts[part].weight.units),
+      units_to_shed(van.score.cents - goal.limits.value.units, records.parts[part].value.units),
     )
     van.add_units(part, -min(enough, van.spare_units(part)))
   }

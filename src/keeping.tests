@@ -1,8 +1,9 @@
+import ./kits { Refit }
 import ./records { Kilograms, Money }
-import ./samples { depot, room_for }
+import ./samples { depot, goal_for }
 
 fn kept(jobs: Str, room: u8, stock: Kit, start: Kit) -> Kit {
-  keep_most(depot(jobs), room_for(room), Refit { stock }, start, 0, 100)
+  keep_most(depot(jobs), goal_for(room, Refit { stock }), start, 0, 100)
 }
 
 test "a unit that no job uses stays while there's room" {
@@ -32,7 +33,7 @@ fn idle_depot(sizes: [(u8, u8)]) -> Records {
 test "the fewest units are unloaded, and of those the most valuable" {
   records = idle_depot([(1, 90), (1, 90), (5, 1), (3, 7), (4, 7), (3, 2)])
   refit = Refit { stock: [1, 1, 1, 1, 1, 1] }
-  expect keep_most(records, room_for(14), refit, [0, 0, 0, 0, 0, 0], 1000, 100)
+  expect keep_most(records, goal_for(14, refit), [0, 0, 0, 0, 0, 0], 1000, 100)
     == [1, 1, 1, 1, 0, 1]
 }
 
@@ -42,12 +43,7 @@ test "huge quantities are put back in bulk" {
   records.parts[2].value = 0
   most = Int.max_value()
   refit = Refit { stock: [most, most, most, 0, 0, 0] }
-  expect keep_most(
-    records,
-    Limits { weight: 9_000_000, value: 0 },
-    refit,
-    [0, 0, 0, 0, 0, 0],
-    1000,
-    100,
-  ) == [most, most, 9_000_000_000, 0, 0, 0]
+  goal = Goal { limits: Limits { weight: 9_000_000, value: 0 }, refit }
+  expect keep_most(records, goal, [0, 0, 0, 0, 0, 0], 1000, 100)
+    == [most, most, 9_000_000_000, 0, 0, 0]
 }

@@ -15,7 +15,7 @@ test "the kit keeps to every limit, is no worse than the start, and is the same 
     kits.Refit { stock, max_spend: Money.units(safety.units + spare_spend) }
   })
 
-  goal = Goal { limits: small.limits(), refit }
+  goal = small.goal(refit)
   kit = polish(records, goal, start, 2000, 10 * Int(work))
   expect kits.inspect(records.parts, kit, goal.limits) succeeds
   expect refit?.can_afford(records.parts, kit) else true

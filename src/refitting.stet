@@ -1,9 +1,10 @@
 // Looks for the best kit to change a real van's stock into. The search chooses the parts that the
 // jobs will use, and then as much as possible of the rest is left aboard.
 import ./big_repairs
+import ./judging { Goal }
 import ./keeping
-import ./kits { Kit, Limits, Refit }
-import ./records { Count, Records }
+import ./kits { Kit, Refit }
+import ./records { Count, Part, Records }
 import ./search { Found }
 import ./van { Van }
 
@@ -17,29 +18,33 @@ const least_pace = 60
 
 // `fresh` is what was found without regard to the van. The safety items have to be within all the
 // limits. The same arguments always give the same kit.
-pub fn improve(records: Records, limits: Limits, real: Refit, fresh: Found, tries: Count) -> Kit {
-  // Every kit unloads the units that are over a max_stock, so they don't affect which is best.
-  refit = Refit { ..real, stock: kits.cut_to_max_stock(records.parts, real.stock) }
+pub fn improve(records: Records, given: Goal, fresh: Found, tries: Count) -> Kit {
+  goal = without_excess_stock(given, records.parts)
   pace = max(fresh.work / max(tries, 1) * pace_percent / 100, least_pace)
-  possible = big_repairs.jobs_that_fit(records, limits, refit)
-  start = best_start(possible, limits, refit, fresh.kit)
-  found = search.improve(possible, limits, start, tries, refit, pace).kit
-  best = best_of([start, found], possible, refit)
-  keeping.keep_most(possible, limits, refit, best, tries / 2, pace)
+  possible = big_repairs.jobs_that_fit(records, goal)
+  start = best_start(possible, goal, fresh.kit)
+  found = search.improve(possible, goal, start, tries, pace).kit
+  best = best_of([start, found], possible, goal)
+  keeping.keep_most(possible, goal, best, tries / 2, pace)
+}
+
+// Every kit unloads the units that are over a max_stock, so they don't affect which is best.
+fn without_excess_stock(goal: Goal, parts: [Part]) -> Goal {
+  refit = goal.refit.map(van => Refit { ..van, stock: kits.cut_to_max_stock(parts, van.stock) })
+  Goal { ..goal, refit }
 }
 
 // The best kit that's at hand, and within all three limits.
-fn best_start(records: Records, limits: Limits, refit: Refit, fresh: Kit) -> Kit {
+fn best_start(records: Records, goal: Goal, fresh: Kit) -> Kit {
   safety = kits.safety_kit(records.parts)
-  made_safe: Kit = List.filled_by(safety.size, part => max(refit.stock[part], safety[part]))
-  allowed = [made_safe, Van(records, made_safe).kit(), fresh, safety]
-    .filter(kit => kits.faults(records.parts, kit, limits).is_empty())
-    .filter(kit => refit.can_afford(records.parts, kit))
-  best_of(allowed, records, refit)
+  held = goal.held(records.parts)
+  made_safe: Kit = List.filled_by(safety.size, part => max(held[part], safety[part]))
+  at_hand = [made_safe, Van(records, made_safe).kit(), fresh, safety]
+  best_of(at_hand.filter(kit => goal.allows_kit(records.parts, kit)), records, goal)
 }
 
-fn best_of(choices: [Kit], records: Records, refit: Refit) -> Kit {
-  vans = choices.map(kit => Van.keeping(records, kit, refit.stock))
-  best = vans.min_by(van => keeping.rank(van.score)) else panic("the safety items fit")
+fn best_of(choices: [Kit], records: Records, goal: Goal) -> Kit {
+  vans = choices.map(kit => goal.keeping_van(records, kit))
+  best = vans.min_by(van => judging.rank(van.score)) else panic("the safety items fit")
   best.kit()
 }

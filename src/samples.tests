@@ -1,6 +1,7 @@
 // Small depots for the tests.
 import time
-import ./kits { Kit, Limits }
+import ./judging { Goal }
+import ./kits { Kit, Limits, Refit }
 import ./records { Job, Kilograms, Money, Part, Quantity, Records, Week }
 
 // Each item of `units` is one unit of that part. Week 0 starts on Monday 2026-03-02.
@@ -34,6 +35,8 @@ pub fn depot(jobs: Str) -> Records {
 pub fn room_for(units: u8) -> Limits {
   Limits { weight: Kilograms.units(1000 * Int(units)), value: 1000 }
 }
+
+pub fn goal_for(units: u8, refit: Refit? = none) -> Goal { Goal { limits: room_for(units), refit } }
 
 pub type Few = Int where 0 <= it <= 3
 pub type Spare = Int where 0 <= it <= 12
@@ -86,6 +89,8 @@ pub fn SmallDepot.limits(self) -> Limits {
     value: Money.units(required.sum(part => part.cents) + @spare_cents),
   }
 }
+
+pub fn SmallDepot.goal(self, refit: Refit? = none) -> Goal { Goal { limits: @limits(), refit } }
 
 // Every kit that has the safety items, up to as many of each part as any week asks for or `stock`
 // has.

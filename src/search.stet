@@ -13,7 +13,7 @@
 import random
 import ./big_repairs
 import ./judging { Goal, Prices, is_better }
-import ./kits { Kit, Limits, Refit }
+import ./kits { Kit }
 import ./polishing
 import ./records { Count, Records }
 
@@ -34,22 +34,15 @@ pub data Found { kit: Kit, work: Int }
 type Search { goal: Goal, pace: Int?, work: Int = 0 }
 
 // `start` has to be a kit that the van may carry. The same arguments always give the same kit.
-pub fn improve(
-  records: Records,
-  limits: Limits,
-  start: Kit,
-  tries: Count,
-  refit: Refit? = none,
-  pace: Int? = none,
-) -> Found {
-  var search = Search { goal: Goal { limits, refit }, pace }
-  var best = search.goal.van(records, heat_and_cool(records, edit search, start, tries))
+pub fn improve(records: Records, goal: Goal, start: Kit, tries: Count, pace: Int? = none) -> Found {
+  var search = Search { goal, pace }
+  var best = goal.van(records, heat_and_cool(records, edit search, start, tries))
   for kit in with_big_repairs(records, edit search, tries) {
-    van = search.goal.van(records, kit)
+    van = goal.van(records, kit)
     if is_better(van.score, best.score) { best = van }
   }
 
-  kit = polishing.polish(records, search.goal, best.kit(), tries, search.work)
+  kit = polishing.polish(records, goal, best.kit(), tries, search.work)
   Found { kit, work: search.work }
 }
 
@@ -59,7 +52,7 @@ fn with_big_repairs(records: Records, edit search: Search, tries: Count) -> List
   percent = tries / 100
   if percent == 0 { return [] }
 
-  options = big_repairs.options(records, search.goal.limits, search.goal.refit)
+  options = big_repairs.options(records, search.goal)
   trials = options.map(option => fill(option, edit search, trial_percent * percent))
   best = trials.find_max_by(kit => search.goal.van(records, kit).score.completed) else return []
   rest = (big_repair_percent - trials.size * trial_percent) * percent

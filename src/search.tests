@@ -1,7 +1,8 @@
 import ./comparison
+import ./kits { Limits, Refit }
 import ./records { Job, Kilograms, Money, Part, Value, Week, Weight }
 import ./replay { replay }
-import ./samples { Few, SmallDepot, depot, room_for }
+import ./samples { Few, SmallDepot, depot, goal_for }
 
 const nothing: Kit = [0, 0, 0, 0, 0, 0]
 
@@ -10,22 +11,22 @@ fn completed(kit: Kit, records: Records) -> Int {
 }
 
 test "a bundle is found though none of its parts helps alone" {
-  expect improve(depot("abc|abc|abc|d|e"), room_for(3), nothing, 5000).kit == [1, 1, 1, 0, 0, 0]
+  expect improve(depot("abc|abc|abc|d|e"), goal_for(3), nothing, 5000).kit == [1, 1, 1, 0, 0, 0]
 }
 
 test "a whole bundle is given up for a better one" {
-  expect improve(depot("abc|def|def"), room_for(3), [1, 1, 1, 0, 0, 0], 5000).kit
+  expect improve(depot("abc|def|def"), goal_for(3), [1, 1, 1, 0, 0, 0], 5000).kit
     == [0, 0, 0, 1, 1, 1]
 }
 
 test "a part is left out if it would let one job starve two" {
-  expect improve(depot("abc a b"), room_for(3), [1, 1, 1, 0, 0, 0], 5000).kit == [1, 1, 0, 0, 0, 0]
+  expect improve(depot("abc a b"), goal_for(3), [1, 1, 1, 0, 0, 0], 5000).kit == [1, 1, 0, 0, 0, 0]
 }
 
 test "of two kits that complete as many jobs, the cheaper is chosen" {
   var records = depot("a|b")
   records.parts[0].value = 2
-  expect improve(records, room_for(1), [1, 0, 0, 0, 0, 0], 5000).kit == [0, 1, 0, 0, 0, 0]
+  expect improve(records, goal_for(1), [1, 0, 0, 0, 0, 0], 5000).kit == [0, 1, 0, 0, 0, 0]
 }
 
 test "of two kits with the same count and value, the lighter is chosen" {
@@ -34,46 +35,47 @@ test "of two kits with the same count and value, the lighter is chosen" {
   records.parts[heavier].weight = 2
   start[heavier] = 1
   expected[1 - heavier] = 1
-  expect improve(records, Limits { weight: 9, value: 1 }, start, 5000).kit == expected
+  expect improve(records, Goal { limits: Limits { weight: 9, value: 1 } }, start, 5000).kit
+    == expected
 }
 
 test "a cheaper kit is chosen over a lighter one" {
   var records = depot("a|b")
   records.parts[0].value = 2
   records.parts[1].weight = 2
-  expect improve(records, room_for(2), [1, 0, 0, 0, 0, 0], 5000).kit == [0, 1, 0, 0, 0, 0]
+  expect improve(records, goal_for(2), [1, 0, 0, 0, 0, 0], 5000).kit == [0, 1, 0, 0, 0, 0]
 }
 
 test "the room that a max_stock frees goes to other repairs" {
   var records = depot("a a a a bb|a a a a")
   records.parts[0].max_stock = 2
-  expect improve(records, room_for(4), nothing, 5000).kit == [2, 2, 0, 0, 0, 0]
+  expect improve(records, goal_for(4), nothing, 5000).kit == [2, 2, 0, 0, 0, 0]
 }
 
 test "nothing is carried for a job that needs more than a max_stock" {
   var records = depot("aab|aab|cd|e")
   records.parts[0].max_stock = 1
   records.parts[2].max_stock = 0
-  expect improve(records, room_for(9), nothing, 5000).kit == [0, 0, 0, 0, 1, 0]
+  expect improve(records, goal_for(9), nothing, 5000).kit == [0, 0, 0, 0, 1, 0]
 }
 
 test "a part is left out if its job would take all of a max_stock from two others" {
   var records = depot("aab a a")
   records.parts[0].max_stock = 2
-  expect improve(records, room_for(9), [2, 1, 0, 0, 0, 0], 5000).kit == [2, 0, 0, 0, 0, 0]
+  expect improve(records, goal_for(9), [2, 1, 0, 0, 0, 0], 5000).kit == [2, 0, 0, 0, 0, 0]
 }
 
 test "a common repair that can't fit doesn't crowd out the rare ones" {
   var records = depot("a b|".repeat(100) + "c d e f ".repeat(10))
   records.parts[0].weight = 40
   records.parts[1].weight = 40
-  expect completed(improve(records, room_for(70), nothing, 20_000).kit, records) == 130
+  expect completed(improve(records, goal_for(70), nothing, 20_000).kit, records) == 130
 }
 
 test "the best repair for its weight is given up when two others fill the van better" {
   var records = depot("a b c|".repeat(30) + "a|".repeat(20))
   for part, weight in [6, 5, 5] { records.parts[part].weight = Kilograms.units(1000 * weight) }
-  expect improve(records, room_for(10), [1, 0, 0, 0, 0, 0], 5000).kit == [0, 1, 1, 0, 0, 0]
+  expect improve(records, goal_for(10), [1, 0, 0, 0, 0, 0], 5000).kit == [0, 1, 1, 0, 0, 0]
 }
 
 fn new_part(code: Str, weight: Weight, value: Value) -> Part {
@@ -131,7 +133,7 @@ test "a big repair that isn't worth its room is left out" {
 
 test "a big repair doesn't displace a kit that's just as good" {
   start: Kit = each([1, 0, 0, 0, 0, 0], [0, 1, 0, 0, 0, 0])
-  expect improve(depot("a b|a b"), room_for(1), start, 5000).kit == start
+  expect improve(depot("a b|a b"), goal_for(1), start, 5000).kit == start
 }
 
 // A year of the same jobs each week, where B stands for the big repair and S for the small one.
@@ -202,8 +204,8 @@ test "with a max_stock for half of the jobs, the cheap half is chosen, and bough
 
 test "a search with a pace skips tries to keep to it" {
   records = depot("ab bc a cd b de ef a|".repeat(50) + "a")
-  free = improve(records, room_for(9), nothing, 2000)
-  paced = improve(records, room_for(9), nothing, 2000, pace: 300)
+  free = improve(records, goal_for(9), nothing, 2000)
+  paced = improve(records, goal_for(9), nothing, 2000, pace: 300)
   expect free.work > 2000 * 1000 and 2000 * 250 < paced.work < 2000 * 300 * 160 / 100
 }
 
@@ -221,7 +223,7 @@ fn best_rank(records: Records, limits: Limits) -> (Int, Int, Int)? {
 
 test "on a small depot, it finds as good a kit as trying every one" (small: SmallDepot) {
   records = small.records()
-  kit = improve(records, small.limits(), kits.safety_kit(records.parts), 20_000).kit
+  kit = improve(records, small.goal(), kits.safety_kit(records.parts), 20_000).kit
   expect kits.inspect(records.parts, kit, small.limits()) succeeds
   expect rank(kit, records, small.limits()) == best_rank(records, small.limits())
 }
@@ -251,7 +253,7 @@ test "for a year of the same jobs each week, it finds as good a kit as trying ev
   set_time_limit(120s)
   (week, limits) = draw_round(each(0..200))
   year = Records { ..week, weeks: List.filled(52, week.weeks[0]) }
-  kit = improve(year, limits, [0, 0, 0], 10_000).kit
+  kit = improve(year, Goal { limits }, [0, 0, 0], 10_000).kit
   expect rank(kit, week, limits) == best_rank(week, limits)
 }
 
@@ -273,13 +275,8 @@ test "with room for one job a week, the kit is within 2% of the cheapest, howeve
   records = one_off_jobs(if has_gas { [gas()] } else { [] }, choices)
   limits = Limits { weight: if has_gas { 1000 } else { 52 }, value: 1_000_000 }
   empty = kits.safety_kit(records.parts)
-  kit = improve(
-    records,
-    limits,
-    empty,
-    300_000,
-    if has_van { Refit { stock: empty } } else { none },
-  ).kit
+  goal = Goal { limits, refit: if has_van { Refit { stock: empty } } else { none } }
+  kit = improve(records, goal, empty, 300_000).kit
   (missed, cents, _) = rank(kit, records, limits)
   expect missed == 2 * 52 and 100 * cents <= 102 * least
 }
@@ -302,7 +299,7 @@ test "however few the tries, the kit is no worse than the start, and has no unit
     value: Money.units(load.value.units + small.spare_cents),
   }
 
-  kit = improve(records, limits, start, tries).kit
+  kit = improve(records, Goal { limits }, start, tries).kit
   expect rank(kit, records, limits) <= rank(start, records, limits)
   for at, part in records.parts {
     if kit[at] == part.required { continue }
