@@ -4,7 +4,7 @@ import glue
 import tasks
 import ./judging { Goal }
 import ./kits {
-  Kit, Limits, Load, Refit, Refusal, cents, cents_spent, grams, is_affordable, is_allowed,
+  Fault, Kit, Limits, Load, Refit, cents, cents_spent, grams, is_affordable, is_allowed,
 }
 import ./old_module { OldModule }
 import ./records { Count, Records, Value }
@@ -19,9 +19,9 @@ pub data Outcome { kit: Kit, load: Load, completed: List<Bool> }
 pub data Comparison { baseline: Outcome, chosen: Outcome, work: Int }
 
 pub type Failure =
-  | safety_items_refused(Refusal)
+  | safety_items_refused(Fault)
   | safety_items_unaffordable(Value)
-  | old_kit_refused(Refusal)
+  | old_kit_refused(Fault)
   | wrong_replay
 
 pub fn count_completed(completed: [Bool]) -> Int { completed.count(is_done => is_done) }
@@ -105,8 +105,8 @@ pub fn compare(records: Records, limits: Limits, tries: Count) -> Comparison {
   // A call to Python panics if its process ends, or if its answer has the wrong type. Isolating
   // each call turns that into a StopReport.
   popular = tasks.isolated(() => OldModule.popular_kit(records, limits))
-  _ = kits.inspect_ignoring_max_stock(records.parts, popular, limits) catch refusal {
-    fail Failure.old_kit_refused(refusal)
+  _ = kits.inspect_ignoring_max_stock(records.parts, popular, limits) catch fault {
+    fail Failure.old_kit_refused(fault)
   }
 
   // The old module knows nothing of max_stock. Left uncut, its kit could complete more jobs than
@@ -118,8 +118,8 @@ pub fn compare(records: Records, limits: Limits, tries: Count) -> Comparison {
 }
 
 fn check_safety_items_fit(records: Records, limits: Limits) {
-  _ = kits.inspect(records.parts, kits.safety_kit(records.parts), limits) catch refusal {
-    fail Failure.safety_items_refused(refusal)
+  _ = kits.inspect(records.parts, kits.safety_kit(records.parts), limits) catch fault {
+    fail Failure.safety_items_refused(fault)
   }
 }
 

@@ -47,14 +47,15 @@ pub spec fn is_allowed_ignoring_max_stock(parts: [Part], kit: [Count], limits: L
     and every at in 0..parts.size { kit[at] >= parts[at].required }
 }
 
-pub type Refusal =
+// What can be wrong with a kit.
+pub type Fault =
   | wrong_size
   | missing_safety_item
   | too_heavy
   | too_valuable
   | over_max_stock(code: Text)
 
-pub fn Refusal.message(self) -> Text {
+pub fn Fault.message(self) -> Text {
   match self {
     :wrong_size => "doesn't match the list of parts"
     :missing_safety_item => "lacks a safety item"
@@ -62,6 +63,11 @@ pub fn Refusal.message(self) -> Text {
     :too_valuable => "is over the value limit"
     :over_max_stock(code) => "is over the max_stock of {code}"
   }
+}
+
+// A real van's stock isn't refused, but gets a warning for each fault.
+pub fn Fault.warning(self) -> Text {
+  if self is :missing_safety_item { "is short of safety items" } else { @message() }
 }
 
 // Returns what the kit weighs and is worth, or the first reason that the van can't carry it.
@@ -72,7 +78,7 @@ pub fn inspect(parts: [Part], kit: [Count], limits: Limits) -> Load {
   }
 
   load = inspect_ignoring_max_stock(parts, kit, limits)
-  if overstocked(parts, kit).first() is some(code) { fail Refusal.over_max_stock(code) }
+  if max_stock_faults(parts, kit).first() is some(fault) { fail fault }
   load
 }
 
@@ -82,14 +88,14 @@ pub fn inspect_ignoring_max_stock(parts: [Part], kit: [Count], limits: Limits) -
     result.weight.units == grams(parts, kit) and result.value.units == cents(parts, kit)
   }
 
-  if kit.size != parts.size { fail Refusal.wrong_size }
+  if kit.size != parts.size { fail Fault.wrong_size }
 
   var weight = 0, value = 0
   for at, part in parts {
     invariant weight == grams_before(at, parts, kit) and weight <= limits.weight.units
     invariant value == cents_before(at, parts, kit) and value <= limits.value.units
 
-    if kit[at] < part.required { fail Refusal.missing_safety_item }
+    if kit[at] < part.required { fail Fault.missing_safety_item }
 
     // These are exact, however large the numbers are.
     new_weight = i128(weight) + i128(part.weight.units) * kit[at]
@@ -97,8 +103,8 @@ pub fn inspect_ignoring_max_stock(parts: [Part], kit: [Count], limits: Limits) -
 
     // The later parts only add to these, so a kit that's over a limit here is over it in the end.
     proof later_parts_only_add(parts, kit, at + 1)
-    if new_weight > limits.weight.units { fail Refusal.too_heavy }
-    if new_value > limits.value.units { fail Refusal.too_valuable }
+    if new_weight > limits.weight.units { fail Fault.too_heavy }
+    if new_value > limits.value.units { fail Fault.too_valuable }
 
     weight = Int(new_weight)
     value = Int(new_value)
@@ -130,17 +136,35 @@ pub fn weigh(parts: [Part], kit: [Count]) -> Load {
   Load { weight: Kilograms.units(weight), value: Money.units(value) }
 }
 
-// The codes of the parts of which the kit has more than their `max_stock`, in order.
-pub fn overstocked(parts: [Part], kit: [Count]) -> List<Text> {
+// All that's wrong with a real van's stock, in the order of its warnings.
+pub fn faults(parts: [Part], stock: [Count], limits: Limits) -> List<Fault> {
+  require stock.size == parts.size
+  claim result.is_empty() == is_allowed(parts, stock, limits)
+  claim result.has(:too_heavy) == (grams(parts, stock) > limits.weight.units)
+  claim result.has(:too_valuable) == (cents(parts, stock) > limits.value.units)
+  claim result.has(:missing_safety_item)
+    == any at in 0..parts.size { stock[at] < parts[at].required }
+
+  load = weigh(parts, stock)
+  var found = List<Fault>()
+  if load.weight > limits.weight { found.push(:too_heavy) }
+  if load.value > limits.value { found.push(:too_valuable) }
+  if surplus(safety_kit(parts), stock).any(units => units > 0) { found.push(:missing_safety_item) }
+  found + max_stock_faults(parts, stock)
+}
+
+// There's one for each part of which the kit has more than its `max_stock`, in order.
+fn max_stock_faults(parts: [Part], kit: [Count]) -> List<Fault> {
   require kit.size == parts.size
   claim result.is_empty() == keeps_to_max_stock(parts, kit)
+  claim every fault in result { fault is :over_max_stock(_) }
 
-  var codes = List<Text>()
+  var found = List<Fault>()
   for at, part in parts {
-    if not part.allows(kit[at]) { codes.push(part.code) }
+    if not part.allows(kit[at]) { found.push(:over_max_stock(part.code)) }
   }
 
-  codes
+  found
 }
 
 // `cut` is `kit` without the units that are over a part's `max_stock`, and with all the others.
@@ -155,27 +179,6 @@ pub fn cut_to_max_stock(parts: [Part], kit: [Count]) -> Kit {
   claim is_cut_of(result, parts, kit)
 
   List.filled_by(kit.size, at => min(kit[at], parts[at].max_stock else kit[at]))
-}
-
-// What's wrong with a real van's stock, apart from any parts that are `overstocked`.
-pub table Fault | message: Str {
-  too_heavy     | "is over the weight limit"
-  too_valuable  | "is over the value limit"
-  unsafe        | "is short of safety items"
-}
-
-pub fn faults(parts: [Part], stock: [Count], limits: Limits) -> List<Fault> {
-  require stock.size == parts.size
-  claim result.has(:too_heavy) == (grams(parts, stock) > limits.weight.units)
-  claim result.has(:too_valuable) == (cents(parts, stock) > limits.value.units)
-  claim result.has(:unsafe) == any at in 0..parts.size { stock[at] < parts[at].required }
-
-  load = weigh(parts, stock)
-  var found = List<Fault>()
-  if load.weight > limits.weight { found.push(:too_heavy) }
-  if load.value > limits.value { found.push(:too_valuable) }
-  if surplus(safety_kit(parts), stock).any(units => units > 0) { found.push(:unsafe) }
-  found
 }
 
 // The units that `kit` has and `other` lacks.

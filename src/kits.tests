@@ -37,7 +37,11 @@ test "a van's faults are all found, in order, and it may be exactly at its limit
   expect faults(parts, [1, 2], limits) == []
   expect faults(parts, [1, 2], Limits { ..limits, weight: 2.999 }) == [:too_heavy]
   expect faults(parts, [1, 2], Limits { ..limits, value: 10.19 }) == [:too_valuable]
-  expect faults(parts, [0, 103], limits) == [:too_heavy, :too_valuable, :unsafe]
+  expect faults(parts, [0, 103], limits) == [:too_heavy, :too_valuable, :missing_safety_item]
+
+  limited = parts.map(part => Part { ..part, max_stock: 1 })
+  expect faults(limited, [2, 2], limits)
+    == [:too_heavy, :too_valuable, :over_max_stock("lock"), :over_max_stock("belt")]
 }
 
 test "unloading earns nothing back, and the spend may be exactly at its limit" {

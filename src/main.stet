@@ -130,17 +130,17 @@ fn save(file: cli.File, text: Str, options: Options) {
 
 fn explain(failure: comparison.Failure) -> Failure {
   match failure {
-    :safety_items_refused(refusal) => Failure {
+    :safety_items_refused(fault) => Failure {
       problem: :no_kit_fits,
-      message: "a kit of just the safety items {refusal.message()}",
+      message: "a kit of just the safety items {fault.message()}",
     }
     :safety_items_unaffordable(cost) => Failure {
       problem: :no_kit_fits,
       message: "the missing safety items would cost {cost}, which is over the spend limit",
     }
-    :old_kit_refused(refusal) => Failure {
+    :old_kit_refused(fault) => Failure {
       problem: :old_module_failed,
-      message: "the old module's kit {refusal.message()}",
+      message: "the old module's kit {fault.message()}",
     }
     :wrong_replay => Failure {
       problem: :old_module_failed,
@@ -248,11 +248,7 @@ fn run(options: Options) {
   if repeats is some(found) { warn("{options.jobs}: {found}") }
   if options.van is some(file) {
     for fault in kits.faults(records.parts, both.baseline.kit, limits) {
-      warn("{file}: the van {fault.message}")
-    }
-
-    for code in kits.overstocked(records.parts, both.baseline.kit) {
-      warn("{file}: the van is over the max_stock of {code}")
+      warn("{file}: the van {fault.warning()}")
     }
   }
 
