@@ -1,8 +1,8 @@
 // How a search judges a kit: by the limits and the order of preference, or by prices that let it
 // trade jobs against the room that they take.
+import ./draft { Draft, Score }
 import ./kits { Kit, Limits, Refit }
 import ./records { Part, Records }
-import ./van { Score, Van }
 
 // How far past a limit a search may go. Without this, a common repair that can't fit would drive
 // the price up until nothing else was worth carrying.
@@ -17,10 +17,10 @@ pub data Goal { limits: Limits, refit: Refit? = none }
 // What's aboard before any change, which is nothing if there's no real van.
 pub fn Goal.held(self, parts: [Part]) -> Kit { @refit?.stock else List.filled(parts.size, 0) }
 
-pub fn Goal.van(self, records: Records, kit: Kit) -> Van { Van(records, kit, @refit?.stock) }
+pub fn Goal.draft(self, records: Records, kit: Kit) -> Draft { Draft(records, kit, @refit?.stock) }
 
-pub fn Goal.keeping_van(self, records: Records, kit: Kit) -> Van {
-  Van.keeping(records, kit, @held(records.parts))
+pub fn Goal.keeping_draft(self, records: Records, kit: Kit) -> Draft {
+  Draft.keeping(records, kit, @held(records.parts))
 }
 
 fn Goal.max_spend(self) -> Int? { @refit?.max_spend?.units }
@@ -114,7 +114,7 @@ pub fn Prices.gain(self, change: Score) -> F64 {
     - (@spend?.per_unit else 0.0) * F64(change.spent)
 }
 
-// The same, but room is cheaper under a limit and dearer over it, which draws the van to its
+// The same, but room is cheaper under a limit and dearer over it, which draws the kit to its
 // limits. A higher power draws it harder.
 pub fn Prices.curved_gain(self, before: Score, change: Score, power: i32) -> F64 {
   F64(change.completed)

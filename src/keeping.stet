@@ -3,10 +3,10 @@
 // It puts the smallest units back first, and then tries a few random changes at a time, judging
 // each kit by the whole order of preference.
 import random
+import ./draft { Draft }
 import ./judging { Goal, rank }
 import ./kits { Kit, Limits }
 import ./records { Records }
-import ./van { Van }
 
 // How many blends of weight and value are tried as a unit's size, besides weight alone.
 const blends = 16
@@ -23,9 +23,9 @@ pub fn keep_most(records: Records, goal: Goal, start: Kit, tries: Int, pace: Int
 
 // Fills the room that `kit` leaves, or all that its jobs leave, whichever turns out better.
 fn pack(records: Records, goal: Goal, kit: Kit) -> Kit {
-  in_use = goal.keeping_van(records, Van(records, kit).kit())
+  in_use = goal.keeping_draft(records, Draft(records, kit).kit())
   unloaded = in_use.unloaded_parts()
-  var best = goal.keeping_van(records, kit)
+  var best = goal.keeping_draft(records, kit)
   put_back(edit best, records, goal.limits, List.filled_by(kit.size, part => Size(part)))
 
   // A size is a share of the room. Under a loose limit, that's all that the stock could take up.
@@ -40,49 +40,49 @@ fn pack(records: Records, goal: Goal, kit: Kit) -> Kit {
       (per_gram * F64(grams) + per_cent * F64(cents), cents, grams)
     })
 
-    var van = copy in_use
-    put_back(edit van, records, goal.limits, smallest_first)
-    if rank(van.score) < rank(best.score) { best = van }
+    var draft = copy in_use
+    put_back(edit draft, records, goal.limits, smallest_first)
+    if rank(draft.score) < rank(best.score) { best = draft }
   }
 
   best.kit()
 }
 
 // Puts back all that fits and loses no jobs, going through the parts in this order.
-fn put_back(edit van: Van, records: Records, limits: Limits, order: [Size]) {
+fn put_back(edit draft: Draft, records: Records, limits: Limits, order: [Size]) {
   loop {
-    at_start = van.score
+    at_start = draft.score
     for part in order {
-      var units = units_that_fit(van, records, limits, part)
+      var units = units_that_fit(draft, records, limits, part)
       while units > 0 {
-        before = van.score
-        van.add_units(part, units)
-        if rank(van.score) < rank(before) {
-          van.keep()
-          units = min(units, units_that_fit(van, records, limits, part))
+        before = draft.score
+        draft.add_units(part, units)
+        if rank(draft.score) < rank(before) {
+          draft.keep()
+          units = min(units, units_that_fit(draft, records, limits, part))
         } else {
-          van.undo()
+          draft.undo()
           units /= 2
         }
       }
     }
 
     // A unit that would have lost jobs may be harmless beside one that was put back later.
-    if van.score == at_start { return }
+    if draft.score == at_start { return }
   }
 }
 
 // How many of the part's unloaded units there's room for.
-fn units_that_fit(van: Van, records: Records, limits: Limits, part: Size) -> Int {
+fn units_that_fit(draft: Draft, records: Records, limits: Limits, part: Size) -> Int {
   grams = records.parts[part].weight.units
   cents = records.parts[part].value.units
-  var units = van.unloaded(part)
+  var units = draft.unloaded(part)
   if grams > 0 {
-    units = min(units, (limits.weight.units - van.score.grams) / grams)
+    units = min(units, (limits.weight.units - draft.score.grams) / grams)
   }
 
   if cents > 0 {
-    units = min(units, (limits.value.units - van.score.cents) / cents)
+    units = min(units, (limits.value.units - draft.score.cents) / cents)
   }
 
   units
@@ -91,11 +91,11 @@ fn units_that_fit(van: Van, records: Records, limits: Limits, part: Size) -> Int
 // What could be changed in a kit.
 type Choices { missed_jobs: List<Size>, unloaded_parts: List<Size>, spare_parts: List<Size> }
 
-fn Choices.new(van: Van) -> Choices {
+fn Choices.new(draft: Draft) -> Choices {
   Choices {
-    missed_jobs: van.missed_jobs(),
-    unloaded_parts: van.unloaded_parts(),
-    spare_parts: van.spare_parts(),
+    missed_jobs: draft.missed_jobs(),
+    unloaded_parts: draft.unloaded_parts(),
+    spare_parts: draft.spare_parts(),
   }
 }
 
@@ -107,46 +107,46 @@ fn Choices.trades(self) -> Int {
 // Keeps each try that makes the kit better. Once every trade has had a few chances, which only
 // happens in a small depot, it keeps a worse one and goes on from there.
 fn rearrange(records: Records, goal: Goal, start: Kit, tries: Int, pace: Int) -> Kit {
-  var van = goal.keeping_van(records, start), rng = random.new(1)
-  var best = van.kit(), best_score = van.score
-  var choices = Choices(van), failures = 0
+  var draft = goal.keeping_draft(records, start), rng = random.new(1)
+  var best = draft.kit(), best_score = draft.score
+  var choices = Choices(draft), failures = 0
   for done in 0..tries {
-    if van.is_behind(done, pace) { continue }
+    if draft.is_behind(done, pace) { continue }
 
-    before = van.score
+    before = draft.score
     is_stuck = failures > 4 * choices.trades()
-    change_a_few(edit van, choices, edit rng, is_stuck)
-    make_room(edit van, records, goal, choices, edit rng)
-    if not goal.allows(van.score) or not (is_stuck or rank(van.score) < rank(before)) {
-      van.undo()
+    change_a_few(edit draft, choices, edit rng, is_stuck)
+    make_room(edit draft, records, goal, choices, edit rng)
+    if not goal.allows(draft.score) or not (is_stuck or rank(draft.score) < rank(before)) {
+      draft.undo()
       failures += 1
       continue
     }
 
-    van.keep()
-    choices = Choices(van)
+    draft.keep()
+    choices = Choices(draft)
     failures = 0
-    if rank(van.score) < rank(best_score) {
-      best = van.kit()
-      best_score = van.score
+    if rank(draft.score) < rank(best_score) {
+      best = draft.kit()
+      best_score = draft.score
     }
   }
 
   best
 }
 
-fn change_a_few(edit van: Van, choices: Choices, edit rng: random.Rng, is_stuck: Bool) {
+fn change_a_few(edit draft: Draft, choices: Choices, edit rng: random.Rng, is_stuck: Bool) {
   changes = if is_stuck { 2 * most_changes } else { 1 + rng.below(1 + rng.below(most_changes)) }
   for _ in 0..changes {
     match rng.below(3) {
-      0 => if rng.choice(choices.missed_jobs) is some(job) and not van.completes(job) {
-        van.add_bundle(job)
+      0 => if rng.choice(choices.missed_jobs) is some(job) and not draft.completes(job) {
+        draft.add_bundle(job)
       }
-      1 => if rng.choice(choices.unloaded_parts) is some(part) and van.unloaded(part) > 0 {
-        van.add_units(part, some_of(van.unloaded(part), edit rng))
+      1 => if rng.choice(choices.unloaded_parts) is some(part) and draft.unloaded(part) > 0 {
+        draft.add_units(part, some_of(draft.unloaded(part), edit rng))
       }
-      else => if rng.choice(choices.spare_parts) is some(part) and van.can_spare(part) {
-        van.add_units(part, -some_of(van.spare_units(part), edit rng))
+      else => if rng.choice(choices.spare_parts) is some(part) and draft.can_spare(part) {
+        draft.add_units(part, -some_of(draft.spare_units(part), edit rng))
       }
     }
   }
@@ -162,19 +162,25 @@ fn some_of(most: Int, edit rng: random.Rng) -> Int {
   1 + rng.below(reach)
 }
 
-// Unloads from a few parts at random, until the van is within its limits.
-fn make_room(edit van: Van, records: Records, goal: Goal, choices: Choices, edit rng: random.Rng) {
+// Unloads from a few parts at random, until the draft is within its limits.
+fn make_room(
+  edit draft: Draft,
+  records: Records,
+  goal: Goal,
+  choices: Choices,
+  edit rng: random.Rng,
+) {
   for _ in 0..most_changes {
-    if goal.allows(van.score) { return }
+    if goal.allows(draft.score) { return }
 
     part = rng.choice(choices.spare_parts) else return
-    if not van.can_spare(part) { continue }
+    if not draft.can_spare(part) { continue }
 
     enough = max(
-      units_to_shed(van.score.grams - goal.limits.weight.units, records.parts[part].weight.units),
-      units_to_shed(van.score.cents - goal.limits.value.units, records.parts[part].value.units),
+      units_to_shed(draft.score.grams - goal.limits.weight.units, records.parts[part].weight.units),
+      units_to_shed(draft.score.cents - goal.limits.value.units, records.parts[part].value.units),
     )
-    van.add_units(part, -min(enough, van.spare_units(part)))
+    draft.add_units(part, -min(enough, draft.spare_units(part)))
   }
 }
 

@@ -11,10 +11,10 @@
 // Few moves stand a chance this late, so each one's last effect is remembered, and most that would
 // fail are skipped without a replay.
 import random
+import ./draft { Draft, Move, Score }
 import ./judging { Goal, Prices, is_better }
 import ./kits { Kit }
 import ./records { Count, Records }
-import ./van { Move, Score, Van }
 
 // `percent` is the round's work as a share of the search's. Its temperature falls from `warm` to
 // `cold`.
@@ -64,12 +64,12 @@ pub fn polish(records: Records, goal: Goal, start: Kit, tries: Count, work: Int)
 // What a move did when it was last made, with this many units at stake.
 type Memory { units: i128, change: Score }
 
-// A van that's changed at random, and the best kit within the limits that it has held.
+// A draft that's changed at random, and the best kit within the limits that it has held.
 type Walk {
   goal: Goal,
   jobs: Int,
   needed_parts: List<Size>,
-  van: Van,
+  draft: Draft,
   prices: Prices,
   rng: random.Rng,
   best: Kit,
@@ -80,22 +80,22 @@ type Walk {
 }
 
 fn Walk.new(records: Records, goal: Goal, start: Kit, ticks: Int) -> Walk {
-  van = goal.van(records, start)
+  draft = goal.draft(records, start)
   jobs = records.job_count()
   Walk {
     goal,
     jobs,
-    needed_parts: van.needed_parts(),
+    needed_parts: draft.needed_parts(),
     prices: Prices(goal, jobs, ticks),
     rng: random.new(1),
-    best: van.kit(),
-    best_score: van.score,
+    best: draft.kit(),
+    best_score: draft.score,
     memories: List.filled(jobs + start.size, none),
-    van,
+    draft,
   }
 }
 
-fn Walk.work(self) -> Int { @van.work + draw_work * @draws }
+fn Walk.work(self) -> Int { @draft.work + draw_work * @draws }
 
 fn Walk.anneal(edit self, round: Round, ticks: Int, work: Int) {
   var rebuild_work = 0, recheck_work = 0
@@ -117,14 +117,14 @@ fn Walk.anneal(edit self, round: Round, ticks: Int, work: Int) {
     }
 
     if round is :less_spend { @prices.aim_to_spend_under(@best_score.spent) }
-    @prices.adjust(@van.score)
+    @prices.adjust(@draft.score)
   }
 }
 
 fn Walk.save_if_best(edit self) {
-  if is_better(@van.score, @best_score) and @goal.allows(@van.score) {
-    @best = @van.kit()
-    @best_score = @van.score
+  if is_better(@draft.score, @best_score) and @goal.allows(@draft.score) {
+    @best = @draft.kit()
+    @best_score = @draft.score
   }
 }
 
@@ -135,47 +135,47 @@ fn Walk.gain(self, before: Score, change: Score) -> F64 {
 // What changes have to do to be kept: gain this much at today's prices, or make the kit better.
 type Hurdle = gains_over(F64) | better
 
-// Whether the changes since the van had this score clear the hurdle.
+// Whether the changes since the draft had this score clear the hurdle.
 fn Walk.clears(self, hurdle: Hurdle, before: Score) -> Bool {
   match hurdle {
     :gains_over(least) =>
-      @goal.nearly_allows(@van.score) and @gain(before, @van.score.since(before)) > least
-    :better => @goal.allows(@van.score) and is_better(@van.score, before)
+      @goal.nearly_allows(@draft.score) and @gain(before, @draft.score.since(before)) > least
+    :better => @goal.allows(@draft.score) and is_better(@draft.score, before)
   }
 }
 
 fn Walk.try_move(edit self, least_gain: F64, may_skip: Bool) {
   @draws += 1
-  move = @van.draw_move(@rng.below(@jobs), edit @rng) else return
+  move = @draft.draw_move(@rng.below(@jobs), edit @rng) else return
   at = match move {
     :add_bundle(job) => job
     :remove_bundle(part) => @jobs + part
   }
 
-  units = @van.units_at_stake(move)
+  units = @draft.units_at_stake(move)
   if may_skip and @memories[at] is some(memory) and memory.units == units {
-    if memory.change == Score {} or @gain(@van.score, memory.change) <= least_gain { return }
+    if memory.change == Score {} or @gain(@draft.score, memory.change) <= least_gain { return }
   }
 
-  before = @van.score
-  @van.make(move)
-  @memories[at] = Memory { units, change: @van.score.since(before) }
+  before = @draft.score
+  @draft.make(move)
+  @memories[at] = Memory { units, change: @draft.score.since(before) }
   @save_if_best()
-  if @clears(:gains_over(least_gain), before) { @van.keep() } else { @van.undo() }
+  if @clears(:gains_over(least_gain), before) { @draft.keep() } else { @draft.undo() }
 }
 
 fn Walk.rebuild(edit self, hurdle: Hurdle) {
   @draws += 1
   part = @rng.choice(@needed_parts) else return
-  if not @van.can_spare(part) { return }
+  if not @draft.can_spare(part) { return }
 
-  before = @van.score
-  spare = @van.spare_units(part)
+  before = @draft.score
+  spare = @draft.spare_units(part)
   cut = 1 + @rng.below(1 + @rng.below(spare))  // Small cuts are the likeliest.
-  @van.add_units(part, -cut)
+  @draft.add_units(part, -cut)
   @save_if_best()
   @refill(part, spare - cut, if hurdle is :better { hurdle } else { :gains_over(0.0) })
-  if @clears(hurdle, before) { @van.keep() } else { @van.undo() }
+  if @clears(hurdle, before) { @draft.keep() } else { @draft.undo() }
 }
 
 // Makes each drawn move that clears the hurdle without taking the part above `most_spare`, until
@@ -183,18 +183,18 @@ fn Walk.rebuild(edit self, hurdle: Hurdle) {
 fn Walk.refill(edit self, part: Size, most_spare: Int, hurdle: Hurdle) {
   patience = 4 << @rng.below(4)
   var failures = 0
-  while failures < patience and @van.draw_rival(edit @rng) is some(job) {
+  while failures < patience and @draft.draw_rival(edit @rng) is some(job) {
     @draws += 1
     failures += 1
-    move = @van.draw_move(job, edit @rng) else continue
-    before = @van.score
-    mark = @van.mark()
-    @van.make(move)
+    move = @draft.draw_move(job, edit @rng) else continue
+    before = @draft.score
+    mark = @draft.mark()
+    @draft.make(move)
     @save_if_best()
-    if @van.spare_units(part) <= most_spare and @clears(hurdle, before) {
+    if @draft.spare_units(part) <= most_spare and @clears(hurdle, before) {
       failures = 0
     } else {
-      @van.undo_to(mark)
+      @draft.undo_to(mark)
     }
   }
 }

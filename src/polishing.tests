@@ -19,6 +19,6 @@ test "the kit keeps to every limit, is no worse than the start, and is the same 
   kit = polish(records, goal, start, 2000, 10 * Int(work))
   expect kits.inspect(records.parts, kit, goal.limits) succeeds
   expect refit?.can_afford(records.parts, kit) else true
-  expect not is_better(goal.van(records, start).score, goal.van(records, kit).score)
+  expect not is_better(goal.draft(records, start).score, goal.draft(records, kit).score)
   expect polish(records, goal, start, 2000, 10 * Int(work)) == kit
 }

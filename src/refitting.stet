@@ -1,12 +1,12 @@
 // Looks for the best kit to change a real van's stock into. The search chooses the parts that the
 // jobs will use, and then as much as possible of the rest is left aboard.
 import ./big_repairs
+import ./draft { Draft }
 import ./judging { Goal }
 import ./keeping
 import ./kits { Kit, Refit }
 import ./records { Count, Part, Records }
 import ./search { Found }
-import ./van { Van }
 
 // A try here can take far longer than one without a van, as when a small budget leaves every week
 // short. So on average it may only do this share of the work that one of those did. There are up to
@@ -39,12 +39,12 @@ fn best_start(records: Records, goal: Goal, fresh: Kit) -> Kit {
   safety = kits.safety_kit(records.parts)
   held = goal.held(records.parts)
   made_safe: Kit = List.filled_by(safety.size, part => max(held[part], safety[part]))
-  at_hand = [made_safe, Van(records, made_safe).kit(), fresh, safety]
+  at_hand = [made_safe, Draft(records, made_safe).kit(), fresh, safety]
   best_of(at_hand.filter(kit => goal.allows_kit(records.parts, kit)), records, goal)
 }
 
 fn best_of(choices: [Kit], records: Records, goal: Goal) -> Kit {
-  vans = choices.map(kit => goal.keeping_van(records, kit))
-  best = vans.min_by(van => judging.rank(van.score)) else panic("the safety items fit")
+  drafts = choices.map(kit => goal.keeping_draft(records, kit))
+  best = drafts.min_by(draft => judging.rank(draft.score)) else panic("the safety items fit")
   best.kit()
 }

@@ -1,6 +1,6 @@
 // Looks for the kit that completes the most jobs, by simulated annealing over bundles of parts.
 //
-// Weight and value each have a price, in jobs, which rises while the van is over that limit and
+// Weight and value each have a price, in jobs, which rises while the kit is over that limit and
 // falls while it's under. So the search can add a good bundle first and make room for it afterward.
 // It remembers the best kit that was within both limits.
 //
@@ -36,10 +36,10 @@ type Search { goal: Goal, pace: Int?, work: Int = 0 }
 // `start` has to be a kit that the van may carry. The same arguments always give the same kit.
 pub fn improve(records: Records, goal: Goal, start: Kit, tries: Count, pace: Int? = none) -> Found {
   var search = Search { goal, pace }
-  var best = goal.van(records, heat_and_cool(records, edit search, start, tries))
+  var best = goal.draft(records, heat_and_cool(records, edit search, start, tries))
   for kit in with_big_repairs(records, edit search, tries) {
-    van = goal.van(records, kit)
-    if is_better(van.score, best.score) { best = van }
+    draft = goal.draft(records, kit)
+    if is_better(draft.score, best.score) { best = draft }
   }
 
   kit = polishing.polish(records, goal, best.kit(), tries, search.work)
@@ -54,7 +54,7 @@ fn with_big_repairs(records: Records, edit search: Search, tries: Count) -> List
 
   options = big_repairs.options(records, search.goal)
   trials = options.map(option => fill(option, edit search, trial_percent * percent))
-  best = trials.find_max_by(kit => search.goal.van(records, kit).score.completed) else return []
+  best = trials.find_max_by(kit => search.goal.draft(records, kit).score.completed) else return []
   rest = (big_repair_percent - trials.size * trial_percent) * percent
   trials + [fill(options[best], edit search, rest)]
 }
@@ -67,34 +67,34 @@ fn fill(records: Records, edit search: Search, tries: Int) -> Kit {
   swap_bundles(records, edit search, annealed, swaps)
 }
 
-// Adds a missed job's bundle, removes another if the van is then over a limit, and keeps only what
+// Adds a missed job's bundle, removes another if the kit is then over a limit, and keeps only what
 // makes the kit better. There has to be a job.
 fn swap_bundles(records: Records, edit search: Search, start: Kit, tries: Int) -> Kit {
   jobs = records.job_count()
-  var van = search.goal.van(records, start), rng = random.new(1)
-  var spare = van.spare_parts()
+  var draft = search.goal.draft(records, start), rng = random.new(1)
+  var spare = draft.spare_parts()
   for done in 0..tries {
-    if van.is_behind(done, search.pace) { continue }
+    if draft.is_behind(done, search.pace) { continue }
 
-    before = van.score
+    before = draft.score
     job = rng.below(jobs)
-    if van.completes(job) { continue }
+    if draft.completes(job) { continue }
 
-    van.add_bundle(job)
-    if not search.goal.allows(van.score) and rng.choice(spare) is some(part) {
-      if van.can_spare(part) { van.remove_bundle(part) }
+    draft.add_bundle(job)
+    if not search.goal.allows(draft.score) and rng.choice(spare) is some(part) {
+      if draft.can_spare(part) { draft.remove_bundle(part) }
     }
 
-    if search.goal.allows(van.score) and is_better(van.score, before) {
-      van.keep()
-      spare = van.spare_parts()
+    if search.goal.allows(draft.score) and is_better(draft.score, before) {
+      draft.keep()
+      spare = draft.spare_parts()
     } else {
-      van.undo()
+      draft.undo()
     }
   }
 
-  search.work += van.work
-  van.kit()
+  search.work += draft.work
+  draft.kit()
 }
 
 fn heat_and_cool(records: Records, edit search: Search, start: Kit, tries: Int) -> Kit {
@@ -121,18 +121,18 @@ fn anneal(
   last_temperature: F64,
 ) -> Kit {
   jobs = records.job_count()
-  var van = search.goal.van(records, start), rng = random.new(1)
-  var best = van.kit(), best_score = van.score
+  var draft = search.goal.draft(records, start), rng = random.new(1)
+  var best = draft.kit(), best_score = draft.score
   var prices = Prices(search.goal, jobs, tries)
   if jobs == 0 { return best }
 
   for done in 0..tries {
-    if not van.is_behind(done, search.pace) {
-      before = van.score
-      if van.draw_move(rng.below(jobs), edit rng) is some(move) { van.make(move) }
-      after = van.score
+    if not draft.is_behind(done, search.pace) {
+      before = draft.score
+      if draft.draw_move(rng.below(jobs), edit rng) is some(move) { draft.make(move) }
+      after = draft.score
       if search.goal.allows(after) and is_better(after, best_score) {
-        best = van.kit()
+        best = draft.kit()
         best_score = after
       }
 
@@ -140,12 +140,12 @@ fn anneal(
       progress = F64(done) / F64(tries)
       temperature = first_temperature * (last_temperature / first_temperature).pow(progress)
       is_kept = search.goal.nearly_allows(after) and rng.float() < (gain / temperature).exp()
-      if is_kept { van.keep() } else { van.undo() }
+      if is_kept { draft.keep() } else { draft.undo() }
     }
 
-    prices.adjust(van.score)
+    prices.adjust(draft.score)
   }
 
-  search.work += van.work
+  search.work += draft.work
   best
 }

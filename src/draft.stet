@@ -1,4 +1,5 @@
-// A kit that the search changes one bundle of parts at a time, with its replay kept up to date.
+// A draft is a kit that a search changes one bundle of parts at a time, with its replay kept up to
+// date.
 //
 // A change replays only the weeks that it can affect, and then unloads every unit that no completed
 // job uses. Unloading those never changes the replay. A change can be undone until it's kept.
@@ -30,7 +31,15 @@ type Stock {
 }
 
 type Visit { needs: List<Need>, is_completed: Bool = false }
-type Week { first_job: Size, end_job: Size, first_use: Size, end_use: Size, is_stale: Bool = false }
+
+// Where one week's visits and uses are. It's stale if it has to be replayed.
+type WeekSpan {
+  first_job: Size,
+  end_job: Size,
+  first_use: Size,
+  end_use: Size,
+  is_stale: Bool = false,
+}
 
 // `spent` is in cents, and `moved` counts the units that are loaded or unloaded.
 pub data Score {
@@ -52,7 +61,7 @@ pub fn Score.since(self, before: Score) -> Score {
   }
 }
 
-pub type Van {
+pub type Draft {
   pub readonly score: Score = Score {},
   // The jobs and uses that changes have looked at, as a measure of time.
   pub readonly work: Int = 0,
@@ -60,26 +69,26 @@ pub type Van {
   keeps_held: Bool,
   visits: List<Visit> = [],
   uses: List<Use> = [],
-  weeks: List<Week> = [],
+  weeks: List<WeekSpan> = [],
   stale_weeks: List<Size> = [],
   old_counts: List<(Size, Int)> = [],  // What `undo` puts back, with the oldest change first.
   flipped_jobs: List<Size> = [],
 }
 
 // Loads the kit, apart from the units that no completed job uses.
-pub fn Van.new(records: Records, kit: Kit, held: Kit? = none) -> Van {
-  loaded_van(records, kit, held else List.filled(kit.size, 0), false)
+pub fn Draft.new(records: Records, kit: Kit, held: Kit? = none) -> Draft {
+  loaded_draft(records, kit, held else List.filled(kit.size, 0), false)
 }
 
 // The same, but a unit that the real van holds is only unloaded when that's asked for.
-pub fn Van.keeping(records: Records, kit: Kit, held: Kit) -> Van {
-  loaded_van(records, kit, held, true)
+pub fn Draft.keeping(records: Records, kit: Kit, held: Kit) -> Draft {
+  loaded_draft(records, kit, held, true)
 }
 
-fn loaded_van(records: Records, kit: Kit, held: Kit, keeps_held: Bool) -> Van {
-  var van = Van { stock: [], keeps_held }
+fn loaded_draft(records: Records, kit: Kit, held: Kit, keeps_held: Bool) -> Draft {
+  var draft = Draft { stock: [], keeps_held }
   for at, part in records.parts {
-    van.stock.push(Stock {
+    draft.stock.push(Stock {
       grams: part.weight.units,
       cents: part.value.units,
       required: part.required,
@@ -87,19 +96,19 @@ fn loaded_van(records: Records, kit: Kit, held: Kit, keeps_held: Bool) -> Van {
       held: held[at],
     })
 
-    van.score.moved += held[at]
+    draft.score.moved += held[at]
   }
 
-  for week in records.weeks { van.add_week(week.jobs) }
-  for part, count in kit { van.set_count(part, count) }
-  for week in 0..van.weeks.size { van.replay_week(week) }
-  for part in 0..kit.size { van.unload_unused(part) }
-  van.keep()
-  van.work = 0
-  van
+  for week in records.weeks { draft.add_week(week.jobs) }
+  for part, count in kit { draft.set_count(part, count) }
+  for week in 0..draft.weeks.size { draft.replay_week(week) }
+  for part in 0..kit.size { draft.unload_unused(part) }
+  draft.keep()
+  draft.work = 0
+  draft
 }
 
-fn Van.add_week(edit self, jobs: [Job]) {
+fn Draft.add_week(edit self, jobs: [Job]) {
   first_job = @visits.size
   first_use = @uses.size
   var use_of_part = Map<Size, Size>()
@@ -120,47 +129,47 @@ fn Van.add_week(edit self, jobs: [Job]) {
     @visits.push(Visit { needs })
   }
 
-  @weeks.push(Week { first_job, end_job: @visits.size, first_use, end_use: @uses.size })
+  @weeks.push(WeekSpan { first_job, end_job: @visits.size, first_use, end_use: @uses.size })
 }
 
 // Whether the tries that are done have taken more than `pace` work each, so that the next has to be
 // skipped.
-pub fn Van.is_behind(self, tries_done: Int, pace: Int?) -> Bool {
+pub fn Draft.is_behind(self, tries_done: Int, pace: Int?) -> Bool {
   pace is some(per_try) and @work > tries_done * per_try
 }
 
-pub fn Van.kit(self) -> Kit { @stock.map(stock => stock.count) }
+pub fn Draft.kit(self) -> Kit { @stock.map(stock => stock.count) }
 
-pub fn Van.completes(self, job: Size) -> Bool { @visits[job].is_completed }
+pub fn Draft.completes(self, job: Size) -> Bool { @visits[job].is_completed }
 
-// Whether the van has more of this part than safety requires.
-pub fn Van.can_spare(self, part: Size) -> Bool { @stock[part].count > @stock[part].required }
+// Whether it has more of this part than safety requires.
+pub fn Draft.can_spare(self, part: Size) -> Bool { @stock[part].count > @stock[part].required }
 
 // How many of the real van's units of this part are left out.
-pub fn Van.unloaded(self, part: Size) -> Int { max(@stock[part].held - @stock[part].count, 0) }
+pub fn Draft.unloaded(self, part: Size) -> Int { max(@stock[part].held - @stock[part].count, 0) }
 
-pub fn Van.spare_units(self, part: Size) -> Int { @stock[part].count - @stock[part].required }
+pub fn Draft.spare_units(self, part: Size) -> Int { @stock[part].count - @stock[part].required }
 
-pub fn Van.missed_jobs(self) -> List<Size> {
+pub fn Draft.missed_jobs(self) -> List<Size> {
   List.filled_by(@visits.size, job => Size(job)).filter(job => not @completes(job))
 }
 
-pub fn Van.unloaded_parts(self) -> List<Size> {
+pub fn Draft.unloaded_parts(self) -> List<Size> {
   List.filled_by(@stock.size, part => Size(part)).filter(part => @unloaded(part) > 0)
 }
 
-pub fn Van.spare_parts(self) -> List<Size> {
+pub fn Draft.spare_parts(self) -> List<Size> {
   List.filled_by(@stock.size, part => Size(part)).filter(part => @can_spare(part))
 }
 
 // The parts that any job asks for.
-pub fn Van.needed_parts(self) -> List<Size> {
+pub fn Draft.needed_parts(self) -> List<Size> {
   List.filled_by(@stock.size, part => Size(part)).filter(part => not @stock[part].uses.is_empty())
 }
 
 // Draws a job that shares a part with one that was won or lost since the kit was last kept. Half of
 // the time, it's from the same week.
-pub fn Van.draw_rival(self, edit rng: random.Rng) -> Size? {
+pub fn Draft.draw_rival(self, edit rng: random.Rng) -> Size? {
   job = try rng.choice(@flipped_jobs)
   need = try rng.choice(@visits[job].needs)
   use = if rng.below(2) == 0 { need.use } else { try rng.choice(@stock[need.part].uses) }
@@ -171,7 +180,7 @@ pub type Move = add_bundle(job: Size) | remove_bundle(part: Size)
 
 // If the job is missed, the move adds its bundle, and otherwise it removes that of one of its
 // parts.
-pub fn Van.draw_move(self, job: Size, edit rng: random.Rng) -> Move? {
+pub fn Draft.draw_move(self, job: Size, edit rng: random.Rng) -> Move? {
   if not @completes(job) { return :add_bundle(job) }
 
   need = try rng.choice(@visits[job].needs)
@@ -180,7 +189,7 @@ pub fn Van.draw_move(self, job: Size, edit rng: random.Rng) -> Move? {
 
 // How many units the move would add, or how many there are to remove from. While this stays the
 // same, the move's effect usually does too.
-pub fn Van.units_at_stake(self, move: Move) -> i128 {
+pub fn Draft.units_at_stake(self, move: Move) -> i128 {
   match move {
     :add_bundle(job) => @visits[job].needs.sum(need => {
       i128(max(@uses[need.use].used + need.quantity - @stock[need.part].count, 0))
@@ -189,7 +198,7 @@ pub fn Van.units_at_stake(self, move: Move) -> i128 {
   }
 }
 
-pub fn Van.make(edit self, move: Move) {
+pub fn Draft.make(edit self, move: Move) {
   match move {
     :add_bundle(job) => @add_bundle(job)
     :remove_bundle(part) => @remove_bundle(part)
@@ -198,7 +207,7 @@ pub fn Van.make(edit self, move: Move) {
 
 // Adds all that a missed job lacks, on top of what the rest of its week uses. A part stops at its
 // max_stock, and then the job can only get it by taking it from a later one.
-pub fn Van.add_bundle(edit self, job: Size) {
+pub fn Draft.add_bundle(edit self, job: Size) {
   require not @completes(job)
 
   start = @mark()
@@ -213,14 +222,14 @@ pub fn Van.add_bundle(edit self, job: Size) {
 }
 
 // Gives up the jobs that depend on the last unit of a part, and removes all that only they used.
-pub fn Van.remove_bundle(edit self, part: Size) {
+pub fn Draft.remove_bundle(edit self, part: Size) {
   require @can_spare(part)
 
   @add_units(part, -1)
 }
 
 // A negative number unloads them.
-pub fn Van.add_units(edit self, part: Size, units: Int) {
+pub fn Draft.add_units(edit self, part: Size, units: Int) {
   require units >= -@spare_units(part)
 
   start = @mark()
@@ -228,20 +237,20 @@ pub fn Van.add_units(edit self, part: Size, units: Int) {
   @settle(start)
 }
 
-pub fn Van.keep(edit self) {
+pub fn Draft.keep(edit self) {
   @old_counts.clear()
   @flipped_jobs.clear()
 }
 
 // Goes back to the kit that was last kept.
-pub fn Van.undo(edit self) { @undo_to(Mark { counts: 0, flips: 0 }) }
+pub fn Draft.undo(edit self) { @undo_to(Mark { counts: 0, flips: 0 }) }
 
 // A point among the changes that aren't kept yet. It lasts until they're kept, or undone past it.
 pub type Mark { counts: Size, flips: Size }
 
-pub fn Van.mark(self) -> Mark { Mark { counts: @old_counts.size, flips: @flipped_jobs.size } }
+pub fn Draft.mark(self) -> Mark { Mark { counts: @old_counts.size, flips: @flipped_jobs.size } }
 
-pub fn Van.undo_to(edit self, mark: Mark) {
+pub fn Draft.undo_to(edit self, mark: Mark) {
   while @old_counts.size > mark.counts and @old_counts.pop() is some((part, count)) {
     @load(part, count)
   }
@@ -255,7 +264,7 @@ pub fn Van.undo_to(edit self, mark: Mark) {
   }
 }
 
-fn Van.load(edit self, part: Size, count: Int) {
+fn Draft.load(edit self, part: Size, count: Int) {
   edit stock = @stock[part]
   @score.grams += (count - stock.count) * stock.grams
   @score.cents += (count - stock.count) * stock.cents
@@ -264,19 +273,19 @@ fn Van.load(edit self, part: Size, count: Int) {
   stock.count = count
 }
 
-fn Van.set_count(edit self, part: Size, count: Int) {
+fn Draft.set_count(edit self, part: Size, count: Int) {
   @old_counts.push((part, @stock[part].count))
   @load(part, count)
 }
 
-// Whether this job is missed, though the van sets out with all that it needs.
-fn Van.is_near_miss(self, job: Size) -> Bool {
+// Whether this job is missed, though the kit has all that it needs.
+fn Draft.is_near_miss(self, job: Size) -> Bool {
   not @completes(job) and @visits[job].needs.all(need => need.quantity <= @stock[need.part].count)
 }
 
 // Having more of a part matters only in a week that wanted more than there was, for a job that now
 // has the rest too. Having less matters only in a week that used more than is left.
-fn Van.change_count(edit self, part: Size, count: Int) {
+fn Draft.change_count(edit self, part: Size, count: Int) {
   before = @stock[part].count
   @set_count(part, count)
   @work += @stock[part].uses.size
@@ -296,7 +305,7 @@ fn Van.change_count(edit self, part: Size, count: Int) {
 }
 
 // Finishes the change that began at `start`.
-fn Van.settle(edit self, start: Mark) {
+fn Draft.settle(edit self, start: Mark) {
   @work += change_work
   while @stale_weeks.pop() is some(week) { @replay_week(week) }
 
@@ -309,7 +318,7 @@ fn Van.settle(edit self, start: Mark) {
   }
 }
 
-fn Van.replay_week(edit self, at: Size) {
+fn Draft.replay_week(edit self, at: Size) {
   @weeks[at].is_stale = false
   week = @weeks[at]
   @work += job_work * (week.end_job - week.first_job)
@@ -330,7 +339,7 @@ fn Van.replay_week(edit self, at: Size) {
   }
 }
 
-fn Van.unload_unused(edit self, part: Size) {
+fn Draft.unload_unused(edit self, part: Size) {
   var needed = @stock[part].required
   if @keeps_held {
     needed = max(needed, min(@stock[part].count, @stock[part].held))
