@@ -6,7 +6,6 @@
 //
 // It may be set against the stock that a real van holds, and then it also counts what has to be
 // loaded and unloaded. That stock and the first kit have to be within each part's max_stock.
-import random
 import ./kits { Kit }
 import ./records { Job, Records }
 
@@ -18,7 +17,7 @@ const change_work = 50
 // ones use.
 type Use { week: Size, jobs: List<Size> = [], wanted: Int = 0, used: Int = 0 }
 
-type Need { part: Size, use: Size, quantity: Int }
+pub data Need { part: Size, use: Size, quantity: Int }
 
 type Stock {
   grams: Int,
@@ -72,7 +71,8 @@ pub type Draft {
   weeks: List<WeekSpan> = [],
   stale_weeks: List<Size> = [],
   old_counts: List<(Size, Int)> = [],  // What `undo` puts back, with the oldest change first.
-  flipped_jobs: List<Size> = [],
+  // The jobs that have been won or lost since the kit was last kept, oldest first.
+  pub readonly flipped_jobs: List<Size> = [],
 }
 
 // Loads the kit, apart from the units that no completed job uses.
@@ -167,42 +167,18 @@ pub fn Draft.needed_parts(self) -> List<Size> {
   List.filled_by(@stock.size, part => Size(part)).filter(part => not @stock[part].uses.is_empty())
 }
 
-// Draws a job that shares a part with one that was won or lost since the kit was last kept. Half of
-// the time, it's from the same week.
-pub fn Draft.draw_rival(self, edit rng: random.Rng) -> Size? {
-  job = try rng.choice(@flipped_jobs)
-  need = try rng.choice(@visits[job].needs)
-  use = if rng.below(2) == 0 { need.use } else { try rng.choice(@stock[need.part].uses) }
-  rng.choice(@uses[use].jobs)
-}
+pub fn Draft.needs(self, job: Size) -> [Need] { @visits[job].needs }
 
-pub type Move = add_bundle(job: Size) | remove_bundle(part: Size)
+// A part has a use for each week that asks for it.
+pub fn Draft.uses_of(self, part: Size) -> [Size] { @stock[part].uses }
 
-// If the job is missed, the move adds its bundle, and otherwise it removes that of one of its
-// parts.
-pub fn Draft.draw_move(self, job: Size, edit rng: random.Rng) -> Move? {
-  if not @completes(job) { return :add_bundle(job) }
+pub fn Draft.jobs_in(self, use: Size) -> [Size] { @uses[use].jobs }
 
-  need = try rng.choice(@visits[job].needs)
-  if @can_spare(need.part) { :remove_bundle(need.part) } else { none }
-}
-
-// How many units the move would add, or how many there are to remove from. While this stays the
-// same, the move's effect usually does too.
-pub fn Draft.units_at_stake(self, move: Move) -> i128 {
-  match move {
-    :add_bundle(job) => @visits[job].needs.sum(need => {
-      i128(max(@uses[need.use].used + need.quantity - @stock[need.part].count, 0))
-    })
-    :remove_bundle(part) => @spare_units(part)
-  }
-}
-
-pub fn Draft.make(edit self, move: Move) {
-  match move {
-    :add_bundle(job) => @add_bundle(job)
-    :remove_bundle(part) => @remove_bundle(part)
-  }
+// How many units a missed job lacks, on top of what the rest of its week uses.
+pub fn Draft.units_lacking(self, job: Size) -> i128 {
+  @visits[job].needs.sum(need => {
+    i128(max(@uses[need.use].used + need.quantity - @stock[need.part].count, 0))
+  })
 }
 
 // Adds all that a missed job lacks, on top of what the rest of its week uses. A part stops at its

@@ -11,9 +11,10 @@
 // Few moves stand a chance this late, so each one's last effect is remembered, and most that would
 // fail are skipped without a replay.
 import random
-import ./draft { Draft, Move, Score }
+import ./draft { Draft, Score }
 import ./judging { Goal, Prices, is_better }
 import ./kits { Kit }
+import ./moves
 import ./records { Count, Records }
 
 // `percent` is the round's work as a share of the search's. Its temperature falls from `warm` to
@@ -146,19 +147,19 @@ fn Walk.clears(self, hurdle: Hurdle, before: Score) -> Bool {
 
 fn Walk.try_move(edit self, least_gain: F64, may_skip: Bool) {
   @draws += 1
-  move = @draft.draw_move(@rng.below(@jobs), edit @rng) else return
+  move = moves.draw(@draft, @rng.below(@jobs), edit @rng) else return
   at = match move {
     :add_bundle(job) => job
     :remove_bundle(part) => @jobs + part
   }
 
-  units = @draft.units_at_stake(move)
+  units = move.units_at_stake(@draft)
   if may_skip and @memories[at] is some(memory) and memory.units == units {
     if memory.change == Score {} or @gain(@draft.score, memory.change) <= least_gain { return }
   }
 
   before = @draft.score
-  @draft.make(move)
+  move.make(edit @draft)
   @memories[at] = Memory { units, change: @draft.score.since(before) }
   @save_if_best()
   if @clears(:gains_over(least_gain), before) { @draft.keep() } else { @draft.undo() }
@@ -183,13 +184,13 @@ fn Walk.rebuild(edit self, hurdle: Hurdle) {
 fn Walk.refill(edit self, part: Size, most_spare: Int, hurdle: Hurdle) {
   patience = 4 << @rng.below(4)
   var failures = 0
-  while failures < patience and @draft.draw_rival(edit @rng) is some(job) {
+  while failures < patience and moves.draw_rival(@draft, edit @rng) is some(job) {
     @draws += 1
     failures += 1
-    move = @draft.draw_move(job, edit @rng) else continue
+    move = moves.draw(@draft, job, edit @rng) else continue
     before = @draft.score
     mark = @draft.mark()
-    @draft.make(move)
+    move.make(edit @draft)
     @save_if_best()
     if @draft.spare_units(part) <= most_spare and @clears(hurdle, before) {
       failures = 0

@@ -14,6 +14,7 @@ import random
 import ./big_repairs
 import ./judging { Goal, Prices, is_better }
 import ./kits { Kit }
+import ./moves
 import ./polishing
 import ./records { Count, Records }
 
@@ -129,7 +130,7 @@ fn anneal(
   for done in 0..tries {
     if not draft.is_behind(done, search.pace) {
       before = draft.score
-      if draft.draw_move(rng.below(jobs), edit rng) is some(move) { draft.make(move) }
+      if moves.draw(draft, rng.below(jobs), edit rng) is some(move) { move.make(edit draft) }
       after = draft.score
       if search.goal.allows(after) and is_better(after, best_score) {
         best = draft.kit()
