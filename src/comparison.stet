@@ -15,8 +15,7 @@ import ./search
 // `completed` has an item for each recorded job.
 pub data Outcome { kit: Kit, load: Load, completed: List<Bool> }
 
-// `work` is that of the search without a real van.
-pub data Comparison { baseline: Outcome, chosen: Outcome, work: Int }
+pub data Comparison { baseline: Outcome, chosen: Outcome }
 
 pub type Failure =
   | safety_items_refused(Fault)
@@ -99,7 +98,21 @@ pub fn compare(records: Records, limits: Limits, tries: Count) -> Comparison {
     any OldModule.replay(_, kit) returned completed { completed != replay(kit, records.weeks) }
   }
 
+  // This is all that a run without a van does, so `compare_with_van` can be set against it.
+  claim if succeeds {
+    last compare_without_van(given, allowed, effort) returned (both, _)
+      and identical(given, records)
+      and allowed == limits
+      and effort == tries
+      and result == both
+  }
+
   proof kits.safety_kit_is_least(records.parts, limits)
+  compare_without_van(records, limits, tries).0
+}
+
+// Also returns the work that the search took, which sets the pace of the one for a real van.
+fn compare_without_van(records: Records, limits: Limits, tries: Count) -> (Comparison, Int) {
   check_safety_items_fit(records, limits)
 
   // A call to Python panics if its process ends, or if its answer has the wrong type. Isolating
@@ -114,7 +127,7 @@ pub fn compare(records: Records, limits: Limits, tries: Count) -> Comparison {
   baseline = outcome_of(records, kits.cut_to_max_stock(records.parts, popular))
   proof kits.cut_is_allowed(baseline.kit, records.parts, popular, limits)
   found = search.improve(records, Goal { limits }, baseline.kit, tries)
-  Comparison { baseline, chosen: choose(records, limits, baseline, found.kit), work: found.work }
+  (Comparison { baseline, chosen: choose(records, limits, baseline, found.kit) }, found.work)
 }
 
 fn check_safety_items_fit(records: Records, limits: Limits) {
@@ -148,12 +161,12 @@ pub fn compare_with_van(
   }
 
   // Nor more often than with the kit from a run without the van, if that kit can be afforded.
-  claim before compare(given, allowed, effort) {
+  claim before compare_without_van(given, allowed, effort) {
     identical(given, records) and allowed == limits and effort == tries
   }
 
   claim if succeeds {
-    last compare returned plain
+    last compare_without_van returned (plain, _)
       and if is_affordable(records.parts, refit, plain.chosen.kit) {
         result.chosen.completed.count(is_done => is_done)
           >= plain.chosen.completed.count(is_done => is_done)
@@ -193,16 +206,12 @@ pub fn compare_with_van(
     fail Failure.safety_items_unaffordable(kits.spend(records.parts, refit.stock, safety))
   }
 
-  plain = compare(records, limits, tries)
+  (plain, work) = compare_without_van(records, limits, tries)
   proof kits.keeping_costs_nothing(records.parts, refit.stock, records.parts.size)
-  fresh = search.Found { kit: plain.chosen.kit, work: plain.work }
-  proposal = refitting.improve(records, Goal { limits, refit }, fresh, tries)
-  kit = choose_refit(records, limits, refit, fresh.kit, proposal)
-  Comparison {
-    ..plain,
-    baseline: outcome_of(records, refit.stock),
-    chosen: outcome_of(records, kit),
-  }
+  fresh = plain.chosen.kit
+  proposal = refitting.improve(records, Goal { limits, refit }, fresh, tries, work)
+  kit = choose_refit(records, limits, refit, fresh, proposal)
+  Comparison { baseline: outcome_of(records, refit.stock), chosen: outcome_of(records, kit) }
 }
 
 spec fn is_permitted(kit: [Count], records: Records, limits: Limits, refit: Refit) -> Bool {

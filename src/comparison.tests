@@ -108,8 +108,7 @@ test "the search's kit for a real van is never turned down" (
   stock: Kit = List.filled_by(4, part => held[part])
   safety = kits.spend(records.parts, stock, kits.safety_kit(records.parts))
   refit = Refit { stock, max_spend: Money.units(safety.units + spare) }
-  plain = compare(records, small.limits(), tries)
-  fresh = search.Found { kit: plain.chosen.kit, work: plain.work }
+  (plain, work) = compare_without_van(records, small.limits(), tries)
   expect compare_with_van(records, small.limits(), refit, tries).chosen.kit
-    == refitting.improve(records, small.goal(refit), fresh, tries)
+    == refitting.improve(records, small.goal(refit), plain.chosen.kit, tries, work)
 }

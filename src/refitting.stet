@@ -6,7 +6,7 @@ import ./judging { Goal }
 import ./keeping
 import ./kits { Kit, Refit }
 import ./records { Count, Part, Records }
-import ./search { Found }
+import ./search
 
 // A try here can take far longer than one without a van, as when a small budget leaves every week
 // short. So on average it may only do this share of the work that one of those did. There are up to
@@ -16,13 +16,14 @@ const pace_percent = 60
 // Beside the rest of a run, this much work for each try takes next to no time.
 const least_pace = 60
 
-// `fresh` is what was found without regard to the van. The safety items have to be within all the
-// limits. The same arguments always give the same kit.
-pub fn improve(records: Records, given: Goal, fresh: Found, tries: Count) -> Kit {
+// `fresh` is the kit that was found without regard to the van, and `tries` and `work` are those of
+// the search that found it. The safety items have to be within all the limits. The same arguments
+// always give the same kit.
+pub fn improve(records: Records, given: Goal, fresh: Kit, tries: Count, work: Int) -> Kit {
   goal = without_excess_stock(given, records.parts)
-  pace = max(fresh.work / max(tries, 1) * pace_percent / 100, least_pace)
+  pace = max(work / max(tries, 1) * pace_percent / 100, least_pace)
   possible = big_repairs.jobs_that_fit(records, goal)
-  start = best_start(possible, goal, fresh.kit)
+  start = best_start(possible, goal, fresh)
   found = search.improve(possible, goal, start, tries, pace).kit
   best = best_of([start, found], possible, goal)
   keeping.keep_most(possible, goal, best, tries / 2, pace)

@@ -4,10 +4,10 @@ import ./replay { replay }
 import ./samples { Few, SmallDepot, Spare, depot, goal_for }
 
 // With this much work behind it, no try is skipped.
-fn ample(kit: Kit) -> Found { Found { kit, work: 1_000_000_000 } }
+const ample_work = 1_000_000_000
 
 fn refitted(records: Records, room: u8, refit: Refit) -> Kit {
-  improve(records, goal_for(room, refit), ample(kits.safety_kit(records.parts)), 5000)
+  improve(records, goal_for(room, refit), kits.safety_kit(records.parts), 5000, ample_work)
 }
 
 test "a small budget finishes the bundle that's nearly aboard" {
@@ -24,10 +24,9 @@ test "of two kits that complete as many jobs, the one that costs less to load is
 test "the fresh kit is the start if it can be afforded, and the van's stock if it can't" {
   fresh: Kit = [0, 1, 0, 0, 0, 0]
   stock: Kit = [1, 0, 0, 0, 0, 0]
-  expect improve(depot("a|b|b"), goal_for(1, Refit { stock, max_spend: 1 }), ample(fresh), 0)
-    == fresh
-  expect improve(depot("a|b|b"), goal_for(1, Refit { stock, max_spend: 0.99 }), ample(fresh), 0)
-    == stock
+  (enough, short) = (Refit { stock, max_spend: 1 }, Refit { stock, max_spend: 0.99 })
+  expect improve(depot("a|b|b"), goal_for(1, enough), fresh, 0, ample_work) == fresh
+  expect improve(depot("a|b|b"), goal_for(1, short), fresh, 0, ample_work) == stock
 }
 
 test "the fresh kit isn't the start if only some of it can be afforded" {
@@ -53,7 +52,7 @@ test "a common repair that takes most of the budget is bought" {
 
   refit = Refit { stock: kits.safety_kit(records.parts), max_spend: 1000 }
   goal = Goal { limits: Limits { weight: 999, value: 9999 }, refit }
-  kit = improve(records, goal, ample(refit.stock), 20_000)
+  kit = improve(records, goal, refit.stock, 20_000, ample_work)
   expect kit[0] == 1 and replay(kit, records.weeks).count(is_done => is_done) == 28
 }
 
@@ -88,7 +87,7 @@ test "on a small depot, it finds as good a kit as trying every one" (
 ) {
   records = small.records()
   refit = van.refit(records.parts)
-  kit = improve(records, small.goal(refit), ample(kits.safety_kit(records.parts)), 20_000)
+  kit = improve(records, small.goal(refit), kits.safety_kit(records.parts), 20_000, ample_work)
   ranks = samples.every_kit(records, refit.stock)
     .filter_map(other => rank(other, records, small.limits(), refit))
   expect rank(kit, records, small.limits(), refit)
@@ -104,7 +103,7 @@ test "however few the tries, no unit is loaded or unloaded for nothing" (
   limits = small.limits()
   refit = van.refit(records.parts)
   fresh = search.improve(records, small.goal(), kits.safety_kit(records.parts), 200)
-  kit = improve(records, small.goal(refit), fresh, tries)
+  kit = improve(records, small.goal(refit), fresh.kit, tries, fresh.work)
   found = rank(kit, records, limits, refit) else panic("the kit breaks a rule")
   for other in [refit.stock, fresh.kit] {
     if rank(other, records, limits, refit) is some(known) { expect found <= known }
