@@ -1,4 +1,5 @@
-// Reads the parts file, the jobs file and the van file, which are all CSV.
+// Reads the parts file, the jobs file and the van file, which are all CSV. sheet.stet finds their
+// columns.
 part reading_terms, proofs/reading
 
 import csv
@@ -9,12 +10,7 @@ import ./records {
   Count, Job, Kilograms, Money, Part, Quantity, Records, Value, Week, Weight, all_jobs,
   are_calendar_weeks, week_number,
 }
-
-pub data BadLine { line: Int, problem: Text }
-
-BadLine is Shown {
-  fn text(self) -> Text { "{@problem}, on line {@line}" }
-}
+import ./sheet { BadLine, Columns, Sheet }
 
 pub data TooLarge {}
 
@@ -43,10 +39,16 @@ pub data Input { records: Records, repeats: Repeats? }
 
 type Code = Text where not unicode.trim(it).is_empty(), "can't be blank"
 
-const part_columns: List<Str> = ["part", "weight_kg", "value", "required"]
-const optional_part_columns: List<Str> = ["name", "max_stock"]
-const job_columns: List<Str> = ["job", "date", "part", "quantity"]
-const van_columns: List<Str> = ["part", "quantity"]
+// `required` is needed even if it's all blank, so that a misspelled heading can't leave the safety
+// items behind.
+const part_columns = Columns {
+  needed: ["part", "weight_kg", "value", "required"],
+  optional: ["name", "max_stock"],
+  spell_checked: ["max_stock"],
+}
+
+const job_columns = Columns { needed: ["job", "date", "part", "quantity"] }
+const van_columns = Columns { needed: ["part", "quantity"] }
 
 data PartRow {
   part: Code,
@@ -69,38 +71,6 @@ JobRow is csv.Csv
 data VanRow { part: Code, quantity: Count }
 VanRow is csv.Csv
 
-fn column_name(heading: Str) -> Text { unicode.trim(heading).lower_ascii() }
-
-// The CSV reader refuses a repeated heading, even of a column that isn't read. So this puts a
-// number before each of those. They keep their text, since a line break in it counts toward line
-// numbers.
-fn number_other_columns(text: Str, columns: [Str]) -> Text {
-  var header = csv.reader(text, ','), changes = List<csv.Change>()
-  _ = header.next()
-  for at, heading in header.row {
-    if not columns.has(column_name(heading)) {
-      changes.push(:set(header.row_number, at, "{at} {heading}"))
-    }
-  }
-
-  csv.with_changes(text, csv.Writer.for_programs(','), changes) catch csv.MissingRow(_) {
-    panic("the header was just read")
-  }
-}
-
-// Checks the header itself, so that a misspelled `required` can't leave the safety items behind.
-fn open(text: Str, columns: [Str]) -> csv.Reader {
-  var reader = csv.named_reader(text, ',')
-  reader.rename_columns(column_name)
-  for column in columns {
-    if not reader.names.any(name => name == column) {
-      fail BadLine { line: reader.line, problem: "there's no column named {column}" }
-    }
-  }
-
-  reader
-}
-
 // This has a name so that a claim can count the rows apart from the header.
 fn next_row(edit reader: csv.Reader) -> Bool { reader.next() }
 
@@ -108,52 +78,11 @@ fn next_row(edit reader: csv.Reader) -> Bool { reader.next() }
 // id or a code into a second one that looks the same, so those are trimmed again.
 fn decode_part_row(reader: csv.Reader) -> PartRow {
   row = reader.decode<PartRow>(csv.RecordOptions {
-    allow_missing: optional_part_columns,
+    allow_missing: part_columns.optional,
     trim_cells: true,
   })
 
   PartRow { ..row, part: unicode.trim(row.part) }
-}
-
-// CSV lets a quoted cell run on over lines, so two stray quotes would hide the rows between them.
-// This reads each line by itself, which finds the first of the two.
-fn check_one_line_a_row(text: Str) {
-  for at, line in text.lines() {
-    has_break = csv.rows(line, ',').any(row => row.any(cell => cell.has('\r'))) catch e {
-      if e.kind is not :unclosed_quote { fail csv.ParseError { ..e, line: at + 1 } }
-      true
-    }
-
-    if has_break {
-      fail BadLine {
-        line: at + 1,
-        problem: "a cell has a line break, or a quote isn't closed, so look for a stray quote",
-      }
-    }
-  }
-}
-
-// The column is optional, so under a heading such as `Max Stock` its limits would be ignored.
-// Beside the real column, that heading may be the warehouse's own.
-fn check_max_stock_heading(text: Str) {
-  var header = csv.reader(text, ',')
-  _ = header.next()
-  if header.row.any(heading => column_name(heading) == "max_stock") { return }
-
-  heading = header.row.first_where(heading => lowercase_letters(heading) == "maxstock") else return
-  fail BadLine {
-    line: header.line,
-    problem: "the heading \"{heading}\" has to be spelled max_stock",
-  }
-}
-
-fn lowercase_letters(text: Str) -> Text {
-  var letters = ""
-  for char in text.chars {
-    if unicode.is_letter(char) { letters.push_char(char) }
-  }
-
-  unicode.lower(letters)
 }
 
 pub fn read_parts(text: Str) -> List<Part> {
@@ -164,10 +93,8 @@ pub fn read_parts(text: Str) -> List<Part> {
 
   claim if succeeds { has_unique_codes(result) }
 
-  check_one_line_a_row(text)
-  check_max_stock_heading(text)
-  numbered = number_other_columns(text, part_columns + optional_part_columns)
-  var reader = open(numbered, part_columns)
+  sheet.check_one_line_a_row(text)
+  var reader = Sheet(text, part_columns).reader()
   var parts = List<Part>(), codes = Set<Text>()
   while next_row(edit reader) {
     invariant are_parts_of(parts, part_rows()) and next_row.calls.size == parts.size
@@ -240,8 +167,7 @@ fn gather_jobs(text: Str, parts: [Part]) -> (List<Job>, Repeats?) {
   }
 
   positions = positions_by_code(parts)
-  numbered = number_other_columns(text, job_columns)
-  var reader = open(numbered, job_columns), jobs = Map<Text, Job>()
+  var reader = Sheet(text, job_columns).reader(), jobs = Map<Text, Job>()
   var bookings = Bookings {}
   while next_row(edit reader) {
     invariant every id, job in jobs { job.id == id and agrees_with_rows(job, job_rows(), parts) }
@@ -346,10 +272,9 @@ pub fn read_van(text: Str, records: Records) -> Kit {
     has_reached_end(van_rows().size) and is_stock_of(result, van_rows(), records.parts)
   }
 
-  check_one_line_a_row(text)
+  sheet.check_one_line_a_row(text)
   positions = positions_by_code(records.parts)
-  numbered = number_other_columns(text, van_columns)
-  var reader = open(numbered, van_columns), codes = Set<Text>()
+  var reader = Sheet(text, van_columns).reader(), codes = Set<Text>()
   var stock: Kit = List.filled(records.parts.size, 0)
   while next_row(edit reader) {
     invariant is_stock_of(stock, van_rows(), records.parts)

@@ -94,7 +94,7 @@ test "however its heading is capitalized, spaced or punctuated, a limit is never
 }
 
 test "beside a real max_stock, no other spelling of it counts" (spelling: Spelling, position: u8) {
-  if column_name(spelling.heading()) == "max_stock" { return }
+  if sheet.column_name(spelling.heading()) == "max_stock" { return }
 
   text = with_column(parts_file, 4, " MAX_STOCK", "1")
   expect read_parts(with_column(text, position, spelling.heading(), "0")) == read_parts(text)
@@ -460,4 +460,13 @@ test van_problem {
 test "two stray quotes can't hide a row of the van file" {
   expect van_problem("part,quantity,name\nbelt,1,\"Belt\nseal,2,Seal 3/4\"\n")
     == "{line_break_problem}, on line 2"
+}
+
+test "a file with several faults is blamed for the first of these" {
+  expect parts_problem("part,Max Stock,part\n\"a") == "{line_break_problem}, on line 2"
+  expect parts_problem("part,Max Stock,part")
+    == "the heading \"Max Stock\" has to be spelled max_stock, on line 1"
+  expect jobs_file_problem("job,job\n\"a") == "a quote isn't closed, on line 2"
+  expect jobs_file_problem("job,job\na") == "two columns have the same name, on line 1"
+  expect jobs_file_problem("job\na,b") == "there's no column named date, on line 1"
 }
