@@ -4,35 +4,29 @@
 Their best kits aren't known, so it hunts for a better one through tighter limits, as a user might.
 None may complete 2% more jobs. On average for each kind of depot, none may save 1% on as many jobs.
 """
-import csv
 import datetime
 import itertools
 import os
 import random
-import re
 import subprocess
 import sys
 import tempfile
 from concurrent.futures import ThreadPoolExecutor
 
-MAKER = os.path.join(os.path.dirname(os.path.abspath(__file__)), "..", "test", "make_depot.py")
+sys.path.insert(0, os.path.join(os.path.dirname(os.path.abspath(__file__)), "..", "test"))
+from helpers import make_depot, rewrite, totals
+
 KINDS = list(itertools.product([8, 500], ["the same jobs each week", "mixed jobs"]))
 
 # As shares of the first kit's weight and value.
 TIGHTER = [(2, 0.97), (2, 0.9), (2, 0.75), (0.9, 2)]
 
 
-def rewrite(path, change):
-    rows = [new for row in csv.DictReader(open(path)) for new in change(row)]
-    with open(path, "w") as file:
-        csv.writer(file).writerows([rows[0].keys(), *(row.values() for row in rows)])
-
-
 def draw_depot(folder, kind, seed):
     """Returns the weight limit. What runs out is a max_stock, the weight, or both."""
     rng, (parts, jobs) = random.Random(seed), kind
     weeks = 52 if jobs == "mixed jobs" else 1
-    subprocess.run([sys.executable, MAKER, str(parts), str(weeks), "25", str(seed)], cwd=folder, check=True)
+    make_depot(parts, weeks, 25, seed, folder)
     rewrite(f"{folder}/jobs.csv", lambda row: [
         row | {"job": f"{row['job']}.{week}", "date": datetime.date.fromisoformat(row["date"]) + datetime.timedelta(7 * week)}
         for week in range(52 // weeks)
@@ -54,8 +48,8 @@ def new_kit(folder, max_weight, max_value):
         return None
 
     assert result.returncode == 0, result.stderr
-    _, _, jobs, _, _, weight, value = re.search(r"New kit.*", result.stdout)[0].split()
-    return int(jobs), float(weight), float(value)
+    kit = totals(result.stdout)
+    return kit.completed, kit.kg, kit.cents / 100
 
 
 def misses(kind, seed):

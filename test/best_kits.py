@@ -6,17 +6,16 @@ best kit can be worked out exactly, by trying every stock of each group and then
 The program has to complete at least 98% of the jobs that that kit does. On average for each kind of
 depot, its kit has to be within 1% of the least value that completes as many jobs as it does.
 """
-import csv
-import datetime
 import itertools
 import math
 import os
 import random
-import re
 import subprocess
 import sys
 from collections import Counter, namedtuple
 from concurrent.futures import ProcessPoolExecutor
+
+from helpers import monday, totals, write
 
 WEEKS, MOST_STOCKS = 52, 20_000
 KINDS = list(itertools.product(["a few parts", "hundreds of parts"], ["the same jobs each week", "mixed jobs"]))
@@ -109,32 +108,25 @@ def best_kits(choices, max_weight, slack):
     return [(completed, cents) for (_, completed), cents in least.items()]
 
 
-def write(path, header, rows):
-    with open(path, "w") as file:
-        csv.writer(file).writerows([header.split(), *rows])
-
-
 def new_kit(groups, max_weight):
-    """Returns the jobs that the program's kit completes, and its cents."""
     parts_file, jobs_file = (f"{name}{os.getpid()}.csv" for name in ("parts", "jobs"))
     write(parts_file, "part weight_kg value required max_stock", [
         (f"{number}.{at}", part.kg, part.cents / 100, 0, part.max_stock)
         for number, group in enumerate(groups) for at, part in enumerate(group.parts)
     ])
     write(jobs_file, "job date part quantity", [
-        (f"{number}.{week}.{visit}", datetime.date(2026, 1, 5) + datetime.timedelta(7 * week), f"{number}.{at}", units)
+        (f"{number}.{week}.{visit}", monday(week), f"{number}.{at}", units)
         for number, group in enumerate(groups) for week, jobs in enumerate(group.weeks)
         for visit, job in enumerate(jobs) for at, units in enumerate(job) if units
     ])
     command = [os.environ["PROGRAM"], parts_file, jobs_file, f"--max-weight={max_weight}", "--max-value=1000000"]
-    _, _, completed, *_, value = re.search(r"New kit.*", subprocess.check_output(command, text=True))[0].split()
-    return int(completed), int(value.replace(".", ""))
+    return totals(subprocess.check_output(command, text=True))
 
 
 def misses(kind, seed):
     """Returns the share of the most jobs that's missed, and the share of value to spare, each with its words."""
     groups, max_weight = draw_depot(kind, seed)
-    completed, cents = new_kit(groups, max_weight)
+    completed, _, cents = new_kit(groups, max_weight)
     choices = [outcomes(group) for group in groups]
     most = max(done for done, _ in best_kits(choices, max_weight, 0))
     least = min(value for done, value in best_kits(choices, max_weight, most - completed) if done >= completed)

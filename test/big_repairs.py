@@ -8,10 +8,11 @@ import datetime
 import itertools
 import os
 import random
-import re
 import subprocess
 import sys
 from concurrent.futures import ThreadPoolExecutor
+
+from helpers import monday, totals, write
 
 PARTS, WEEKS = 500, 52
 
@@ -54,17 +55,13 @@ def draw_depot(seed):
 
 
 def completed(seed, limits, parts, jobs):
-    with open(f"parts{seed}.csv", "w") as file:
-        print("part,weight_kg,value,required", file=file)
-        for code, (weight, value, required) in parts.items():
-            print(f"{code},{weight:.3f},{value:.2f},{required}", file=file)
-
-    with open(f"jobs{seed}.csv", "w") as file:
-        print("job,date,part,quantity", file=file)
-        for job, (day, needs) in enumerate(jobs):
-            date = datetime.date(2026, 1, 5) + datetime.timedelta(day)
-            for code, quantity in needs:
-                print(f"J{job},{date},{code},{quantity}", file=file)
+    write(f"parts{seed}.csv", "part weight_kg value required", [
+        (code, f"{weight:.3f}", f"{value:.2f}", required) for code, (weight, value, required) in parts.items()
+    ])
+    write(f"jobs{seed}.csv", "job date part quantity", [
+        (f"J{job}", monday(0) + datetime.timedelta(day), code, quantity)
+        for job, (day, needs) in enumerate(jobs) for code, quantity in needs
+    ])
 
     options = [f"--max-{name}={limit}" for name, limit in limits.items()]
     command = [os.environ["PROGRAM"], f"parts{seed}.csv", f"jobs{seed}.csv", *options]
@@ -74,7 +71,7 @@ def completed(seed, limits, parts, jobs):
         return 0
 
     assert result.returncode == 0, result.stderr
-    return int(re.search(r"New kit +(\d+)", result.stdout)[1])
+    return totals(result.stdout).completed
 
 
 def shortfall(seed):

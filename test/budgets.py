@@ -4,8 +4,6 @@
 No two repairs share a part, and only the budget is tight, so the best kit can be worked out exactly,
 as a knapsack. The program has to win at least 98% of the jobs that that kit wins.
 """
-import csv
-import datetime
 import os
 import random
 import re
@@ -13,12 +11,9 @@ import subprocess
 import sys
 from concurrent.futures import ThreadPoolExecutor
 
+from helpers import monday, totals, write
+
 REPAIRS, WEEKS = 200, 52
-
-
-def write(path, header, rows):
-    with open(path, "w") as file:
-        csv.writer(file).writerows([header.split(), *rows])
 
 
 def shortfall(seed):
@@ -35,8 +30,7 @@ def shortfall(seed):
             van.append((code, held))
             cost += (units - held) * cents
             for week in weeks:
-                date = datetime.date(2026, 1, 5) + datetime.timedelta(7 * week)
-                jobs.append((f"{repair}.{week}", date, code, units))
+                jobs.append((f"{repair}.{week}", monday(week), code, units))
         if cost > 0:
             purchases.append((len(weeks), cost))
 
@@ -56,7 +50,7 @@ def shortfall(seed):
     limits = ["--max-weight=9999", "--max-value=99999999", f"--max-spend={budget / 100}"]
     command = [os.environ["PROGRAM"], parts_file, jobs_file, *limits, "--van", van_file]
     report = subprocess.check_output(command, text=True)
-    old, new = (int(re.search(rf"{kit} kit +(\d+)", report)[1]) for kit in ("Old", "New"))
+    old, new = totals(report, "Old kit").completed, totals(report).completed
     spent = int(re.search(r"Spend: ([\d.]+)", report)[1].replace(".", ""))
     assert spent <= budget and new - old <= best
     words = f"depot {seed} wins {new - old} jobs for {spent} cents, against {best} for {least[best]}"

@@ -9,14 +9,14 @@ import datetime
 import os
 import resource
 import subprocess
-import sys
 from collections import Counter
 from decimal import Decimal
 
+from helpers import make_depot, saved_kit, write
+
 MAX_WEIGHT, MAX_VALUE, MAX_SPEND = 2000, 60000, 15000
 
-maker = os.path.join(os.path.dirname(__file__), "make_depot.py")
-subprocess.run([sys.executable, maker, "5000", "520", "40", "1"], check=True)
+make_depot(parts=5000, weeks=520, jobs_a_week=40, seed=1)
 
 
 def run(*options, stderr=None):
@@ -67,8 +67,7 @@ assert sorted(row[0] for row in lost[2:]) == sorted(old - new)
 assert len(new) >= 2 * len(old) > 0, (len(old), len(new))
 
 van = old_kit + Counter(list(parts)[::10])
-with open("van.csv", "w") as file:
-    csv.writer(file).writerows([("part", "quantity"), *van.items()])
+write("van.csv", "part quantity", van.items())
 
 (stock, load, unload, [spend], totals, won, lost), van_seconds = run(
     "--van", "van.csv", "--max-spend", str(MAX_SPEND), "--save", "van.csv"
@@ -77,7 +76,7 @@ kit, loaded, unloaded = (Counter({row[0]: int(row[1]) for row in rows[2:]}) for 
 assert (loaded, unloaded) == (kit - van, van - kit)
 assert all(Decimal(row[2]) == Decimal(parts[row[0]]["value"]) * int(row[1]) for row in load[2:] + unload[2:])
 assert Decimal(spend[1]) == sum(Decimal(row[2]) for row in load[2:]) <= MAX_SPEND
-assert {row["part"]: int(row["quantity"]) for row in csv.DictReader(open("van.csv"))} == kit
+assert saved_kit("van.csv") == kit
 
 before, after = completed_by(van, totals[1], is_allowed=False), completed_by(kit, totals[2])
 assert sorted(row[0] for row in won[2:]) == sorted(after - before)
@@ -103,5 +102,5 @@ with open("warnings.txt", "w") as warnings:
         "--tries=100000", "--van", "van.csv", "--max-spend", str(MAX_SPEND), "--save", "next.csv", stderr=warnings
     )
 completed_by(kit, totals[1], is_allowed=False)
-completed_by(Counter({row["part"]: int(row["quantity"]) for row in csv.DictReader(open("next.csv"))}), totals[2])
+completed_by(Counter(saved_kit("next.csv")), totals[2])
 assert [line.split()[-1] for line in open("warnings.txt") if "max_stock" in line] == overstocked(kit)

@@ -5,34 +5,16 @@ The parts come in groups, and no job needs parts from two. So the best kit can b
 by trying every stock of each group and then filling a knapsack. The program has to complete at least
 98% of the jobs that that kit does, both without a van and from one that's over many a max_stock.
 """
-import csv
-import datetime
 import itertools
 import os
 import random
-import re
 import subprocess
 import sys
 from concurrent.futures import ProcessPoolExecutor
 
+from helpers import completed, monday, saved_kit, totals, write
+
 GROUPS, GROUP_SIZE, WEEKS = 40, 5, 52
-
-
-def write(path, header, rows):
-    with open(path, "w") as file:
-        csv.writer(file).writerows([header.split(), *rows])
-
-
-def completed(kit, weeks):
-    count = 0
-    for week in weeks:
-        aboard = list(kit)
-        for job in week:
-            if all(aboard[part] >= units for part, units in job.items()):
-                count += 1
-                for part, units in job.items():
-                    aboard[part] -= units
-    return count
 
 
 def draw_group(rng):
@@ -55,7 +37,7 @@ def shortfall(seed):
     for group, (weights, limits, weeks) in enumerate(groups):
         parts += [(f"{group}.{part}", weights[part], 1, 0, limits[part]) for part in range(GROUP_SIZE)]
         jobs += [
-            (f"{group}.{number}.{at}", datetime.date(2026, 1, 5) + datetime.timedelta(7 * number), f"{group}.{part}", units)
+            (f"{group}.{number}.{at}", monday(number), f"{group}.{part}", units)
             for number, week in enumerate(weeks) for at, job in enumerate(week) for part, units in job.items()
         ]
         choices = {}
@@ -77,9 +59,9 @@ def shortfall(seed):
         limits = [f"--max-weight={max_weight}", "--max-value=9999"]
         command = [os.environ["PROGRAM"], parts_file, jobs_file, *limits, *options, "--save", van_file]
         report = subprocess.run(command, check=True, capture_output=True, text=True).stdout
-        saved = {row["part"]: int(row["quantity"]) for row in csv.DictReader(open(van_file))}
+        saved = saved_kit(van_file)
         assert all(saved.get(part[0], 0) <= part[4] for part in parts), f"depot {seed}"
-        return int(re.search(r"New kit +(\d+)", report)[1])
+        return totals(report).completed
 
     with_van, without = run("--van", van_file), run()
     assert without <= with_van <= best, f"depot {seed}"

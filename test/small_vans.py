@@ -5,14 +5,14 @@ The kit that it saves has to be as good as the best of every possible kit. These
 parts than the generated ones in src/refitting.tests, and their jobs starve each other more often.
 Each is run with a blank max_stock column, and again with limits in it.
 """
-import csv
-import datetime
 import itertools
 import os
 import random
 import subprocess
 import sys
 from concurrent.futures import ProcessPoolExecutor
+
+from helpers import completed, monday, saved_kit, write
 
 
 def total(sizes, kit):
@@ -21,23 +21,6 @@ def total(sizes, kit):
 
 def beyond(kit, other):
     return [max(a - b, 0) for a, b in zip(kit, other)]
-
-
-def completed(kit, weeks):
-    count = 0
-    for week in weeks:
-        aboard = list(kit)
-        for job in week:
-            if all(aboard[part] >= units for part, units in job.items()):
-                count += 1
-                for part, units in job.items():
-                    aboard[part] -= units
-    return count
-
-
-def write(path, header, rows):
-    with open(path, "w") as file:
-        csv.writer(file).writerows([header.split(), *rows])
 
 
 def check(seed, has_max_stock):
@@ -82,7 +65,7 @@ def check(seed, has_max_stock):
         (part, grams[part] / 1000, cents[part] / 100, required[part], max_stock[part]) for part in parts
     ])
     write(jobs_file, "job date part quantity", [
-        (f"{number}.{at}", datetime.date(2026, 1, 5) + datetime.timedelta(7 * number), part, units)
+        (f"{number}.{at}", monday(number), part, units)
         for number, week in enumerate(weeks) for at, job in enumerate(week) for part, units in job.items()
     ])
     write(van_file, "part quantity", enumerate(stock))
@@ -90,8 +73,8 @@ def check(seed, has_max_stock):
     limits = [f"--max-weight={max_grams / 1000}", f"--max-value={max_cents / 100}", f"--max-spend={max_spend / 100}"]
     command = [os.environ["PROGRAM"], parts_file, jobs_file, *limits, "--van", van_file, "--save", van_file]
     subprocess.run(command, check=True, capture_output=True)
-    saved = {int(row["part"]): int(row["quantity"]) for row in csv.DictReader(open(van_file))}
-    kit = [saved.get(part, 0) for part in parts]
+    saved = saved_kit(van_file)
+    kit = [saved.get(str(part), 0) for part in parts]
 
     every_kit = itertools.product(*(range(required[part], most[part] + 1) for part in parts))
     best = min(filter(None, map(rank, every_kit)))
