@@ -1,4 +1,5 @@
 import ./kits { Limits }
+import ./models
 import ./records { Job, Money }
 import ./replay { replay }
 import ./samples { Few, SmallDepot, Spare, depot, goal_for }
@@ -88,7 +89,7 @@ test "on a small depot, it finds as good a kit as trying every one" (
   records = small.records()
   refit = van.refit(records.parts)
   kit = improve(records, small.goal(refit), kits.safety_kit(records.parts), 20_000, ample_work)
-  ranks = samples.every_kit(records, refit.stock)
+  ranks = models.every_kit(records, refit.stock)
     .filter_map(other => rank(other, records, small.limits(), refit))
   expect rank(kit, records, small.limits(), refit)
     == (ranks.min() else panic("the safety items fit"))

@@ -1,8 +1,9 @@
 // Small depots for the tests.
 import time
+import ./comparison
 import ./judging { Goal }
-import ./kits { Kit, Limits, Refit }
-import ./records { Job, Kilograms, Money, Part, Quantity, Records, Week }
+import ./kits { Limits, Refit }
+import ./records { Job, Kilograms, Money, Part, Quantity, Records, Value, Week, Weight }
 
 // Each item of `units` is one unit of that part. Week 0 starts on Monday 2026-03-02.
 fn job(week: Int, units: [Int]) -> Job {
@@ -37,6 +38,20 @@ pub fn room_for(units: u8) -> Limits {
 }
 
 pub fn goal_for(units: u8, refit: Refit? = none) -> Goal { Goal { limits: room_for(units), refit } }
+
+pub fn new_part(code: Str, weight: Weight, value: Value) -> Part {
+  Part { code, name: "", weight, value, required: 0 }
+}
+
+// The new kit, with the default tries.
+pub fn stock_list(records: Records, limits: Limits) -> List<Text> {
+  var list = List<Text>()
+  for at, count in comparison.compare(records, limits, 300_000).chosen.kit {
+    if count > 0 { list.push("{count} x {records.parts[at].code}") }
+  }
+
+  list
+}
 
 pub type Few = Int where 0 <= it <= 3
 pub type Spare = Int where 0 <= it <= 12
@@ -91,24 +106,3 @@ pub fn SmallDepot.limits(self) -> Limits {
 }
 
 pub fn SmallDepot.goal(self, refit: Refit? = none) -> Goal { Goal { limits: @limits(), refit } }
-
-// Every kit that has the safety items, up to as many of each part as any week asks for or `stock`
-// has.
-pub fn every_kit(records: Records, stock: Kit) -> List<Kit> {
-  var all: List<Kit> = [[]]
-  for at, part in records.parts {
-    var most = max(part.required, stock[at])
-    for week in records.weeks {
-      most = max(most, week.jobs.sum(job => job.needs.get(at) else 0))
-    }
-
-    var longer = List<Kit>()
-    for kit in all {
-      for count in part.required..=most { longer.push(kit + [count]) }
-    }
-
-    all = longer
-  }
-
-  all
-}
