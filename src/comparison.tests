@@ -1,5 +1,4 @@
-import ./records { Money }
-import ./samples { Few, SmallDepot, Spare, depot, room_for }
+import ./samples { SmallDepot, SmallVan, depot, room_for }
 
 test "whole repairs beat popular parts" {
   both = compare(depot("abc|abd|abe|f"), room_for(2), 5000)
@@ -100,14 +99,11 @@ test "a proposal that's worse, too heavy or too costly gives way to the van or t
 
 test "the search's kit for a real van is never turned down" (
   small: SmallDepot,
-  held: [Few; 4],
-  spare: Spare,
+  van: SmallVan,
   tries: u8,
 ) {
   records = small.records()
-  stock: Kit = List.filled_by(4, part => held[part])
-  safety = kits.spend(records.parts, stock, kits.safety_kit(records.parts))
-  refit = Refit { stock, max_spend: Money.units(safety.units + spare) }
+  refit = van.refit(records.parts)
   (plain, work) = compare_without_van(records, small.limits(), tries)
   expect compare_with_van(records, small.limits(), refit, tries).chosen.kit
     == refitting.improve(records, small.goal(refit), plain.chosen.kit, tries, work)

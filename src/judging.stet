@@ -17,6 +17,12 @@ pub data Goal { limits: Limits, refit: Refit? = none }
 // What's aboard before any change, which is nothing if there's no real van.
 pub fn Goal.held(self, parts: [Part]) -> Kit { @refit?.stock else List.filled(parts.size, 0) }
 
+// Every kit unloads the units that are over a max_stock, so they don't affect which is best.
+pub fn Goal.without_excess_stock(self, parts: [Part]) -> Goal {
+  refit = @refit.map(van => Refit { ..van, stock: kits.cut_to_max_stock(parts, van.stock) })
+  Goal { ..self, refit }
+}
+
 pub fn Goal.draft(self, records: Records, kit: Kit) -> Draft { Draft(records, kit, @refit?.stock) }
 
 pub fn Goal.keeping_draft(self, records: Records, kit: Kit) -> Draft {

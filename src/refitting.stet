@@ -4,8 +4,8 @@ import ./big_repairs
 import ./draft { Draft }
 import ./judging { Goal }
 import ./keeping
-import ./kits { Kit, Refit }
-import ./records { Count, Part, Records }
+import ./kits { Kit }
+import ./records { Count, Records }
 import ./search
 
 // A try here can take far longer than one without a van, as when a small budget leaves every week
@@ -20,19 +20,13 @@ const least_pace = 60
 // the search that found it. The safety items have to be within all the limits. The same arguments
 // always give the same kit.
 pub fn improve(records: Records, given: Goal, fresh: Kit, tries: Count, work: Int) -> Kit {
-  goal = without_excess_stock(given, records.parts)
+  goal = given.without_excess_stock(records.parts)
   pace = max(work / max(tries, 1) * pace_percent / 100, least_pace)
   possible = big_repairs.jobs_that_fit(records, goal)
   start = best_start(possible, goal, fresh)
   found = search.improve(possible, goal, start, tries, pace).kit
   best = best_of([start, found], possible, goal)
   keeping.keep_most(possible, goal, best, tries / 2, pace)
-}
-
-// Every kit unloads the units that are over a max_stock, so they don't affect which is best.
-fn without_excess_stock(goal: Goal, parts: [Part]) -> Goal {
-  refit = goal.refit.map(van => Refit { ..van, stock: kits.cut_to_max_stock(parts, van.stock) })
-  Goal { ..goal, refit }
 }
 
 // The best kit that's at hand, and within all three limits.

@@ -1,8 +1,8 @@
-import ./kits { Limits }
+import ./kits { Limits, Refit }
 import ./models
-import ./records { Job, Money }
+import ./records { Job, Money, Part }
 import ./replay { replay }
-import ./samples { Few, SmallDepot, Spare, depot, goal_for }
+import ./samples { SmallDepot, SmallVan, depot, goal_for }
 
 // With this much work behind it, no try is skipped.
 const ample_work = 1_000_000_000
@@ -55,15 +55,6 @@ test "a common repair that takes most of the budget is bought" {
   goal = Goal { limits: Limits { weight: 999, value: 9999 }, refit }
   kit = improve(records, goal, refit.stock, 20_000, ample_work)
   expect kit[0] == 1 and replay(kit, records.weeks).count(is_done => is_done) == 28
-}
-
-// A generated van for a small depot. Its budget, if it has one, covers the missing safety items.
-data SmallVan { stock: [Few; 4], spare_spend: Spare? }
-
-fn SmallVan.refit(self, parts: [Part]) -> Refit {
-  stock: Kit = List.filled_by(4, part => @stock[part])
-  safety = kits.spend(parts, stock, kits.safety_kit(parts))
-  Refit { stock, max_spend: @spare_spend.map(cents => Money.units(safety.units + cents)) }
 }
 
 // The jobs missed, the spend, the units moved, the cents and the grams, so a better kit has a lower

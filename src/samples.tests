@@ -1,8 +1,8 @@
-// Small depots for the tests.
+// Small depots and vans for the tests.
 import time
 import ./comparison
 import ./judging { Goal }
-import ./kits { Limits, Refit }
+import ./kits { Kit, Limits, Refit }
 import ./records { Job, Kilograms, Money, Part, Quantity, Records, Value, Week, Weight }
 
 // Each item of `units` is one unit of that part. Week 0 starts on Monday 2026-03-02.
@@ -106,3 +106,12 @@ pub fn SmallDepot.limits(self) -> Limits {
 }
 
 pub fn SmallDepot.goal(self, refit: Refit? = none) -> Goal { Goal { limits: @limits(), refit } }
+
+// A generated van for a small depot. Its budget, if it has one, covers the missing safety items.
+pub data SmallVan { stock: [Few; 4], spare_spend: Spare? }
+
+pub fn SmallVan.refit(self, parts: [Part]) -> Refit {
+  stock: Kit = List.filled_by(4, part => @stock[part])
+  safety = kits.spend(parts, stock, kits.safety_kit(parts))
+  Refit { stock, max_spend: @spare_spend.map(cents => Money.units(safety.units + cents)) }
+}
