@@ -271,11 +271,6 @@ fn checked_replay(records: Records, kit: Kit) -> List<Bool> {
 // The positions of the jobs that `winner` completes and `loser` doesn't.
 pub fn jobs_gained(winner: [Bool], loser: [Bool]) -> List<Size> {
   require winner.size == loser.size
-  claim every job: Size {
-    result.has(job) == (job < winner.size and winner[job] and not loser[job])
-  }
-
-  claim every at in 1..result.size { result[at - 1] < result[at] }
   claim result
     == range_list(0, winner.size).filter(at => winner.get(at) == true and loser.get(at) == false)
 
